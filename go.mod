@@ -1,0 +1,3 @@
+module unplug
+
+go 1.22
