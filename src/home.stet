@@ -15,3 +15,81 @@ pub data Instance {
 
 // Each field is a position in the list of instances or of machines.
 pub data Move { instance: Size, from: Size, to: Size }
+
+// The position of each instance's machine, at some point in a plan.
+pub type Layout = List<Size>
+
+// A home that keeps the rules before anything has moved.
+pub type Home { pub readonly machines: List<Machine>, pub readonly instances: List<Instance> }
+  claim every instance in @instances { instance.host < @machines.size }
+  claim every at, machine in @machines { memory_at_start(@instances, at) <= machine.memory_mb }
+  claim every i, one in @instances {
+    every j, other in @instances {
+      if i != j and one.service == other.service { one.host != other.host }
+    }
+  }
+
+pub spec fn memory_at_start(instances: [Instance], machine: Int) -> Int {
+  range_list(0, instances.size).sum(index => if instances[index].host == machine {
+    Int(instances[index].memory_mb)
+  } else {
+    0
+  })
+}
+
+pub type BadStart =
+  | no_such_host(service: Text)
+  | shared_machine(service: Text, machine: Text)
+  | missing_device(service: Text, machine: Text, device: Text)
+  | overfull(machine: Text, used_mb: Int, memory_mb: Megabytes)
+
+BadStart is Shown {
+  fn text(self) -> Text {
+    match self {
+      :no_such_host(service) => "{service} is on a machine that isn't listed"
+      :shared_machine(service, machine) => "two copies of {service} are on {machine}"
+      :missing_device(service, machine, device) =>
+        "{service} is on {machine}, which has no {device}"
+      :overfull(machine, used_mb, memory_mb) =>
+        "the services on {machine} need {used_mb} MB, but it has {memory_mb} MB"
+    }
+  }
+}
+
+pub fn Home.new(machines: [Machine], instances: [Instance]) -> Home {
+  claim if succeeds {
+    result.machines == machines and result.instances == instances
+  }
+
+  for index, instance in instances {
+    host = machines.get(instance.host) else fail BadStart.no_such_host(instance.service)
+    if instances[..index].any(
+      other => other.host == instance.host and other.service == instance.service
+    ) {
+      fail BadStart.shared_machine(instance.service, host.name)
+    }
+
+    if host.missing_device(instance) is some(device) {
+      fail BadStart.missing_device(instance.service, host.name, device)
+    }
+  }
+
+  for at, machine in machines {
+    used_mb =
+      instances.sum(instance => if instance.host == at { Int(instance.memory_mb) } else { 0 })
+    if used_mb > machine.memory_mb {
+      fail BadStart.overfull(machine.name, used_mb, machine.memory_mb)
+    }
+  }
+
+  Home { machines, instances }
+}
+
+// Returns a device that the instance needs and this machine doesn't have.
+pub fn Machine.missing_device(self, instance: Instance) -> Text? {
+  instance.devices.first_where(device => not @devices.has(device))
+}
+
+pub fn Home.find_machine(self, name: Str) -> Size? {
+  @machines.find_where(machine => machine.name == name)
+}

@@ -1,0 +1,64 @@
+import ./samples { instance }
+
+const two_machines =
+  `{"name": "a", "memory_mb": 8, "devices": ["gpu"]}, {"name": "b", "memory_mb": 4}`
+
+fn file(services: Str, machines: Str = two_machines) -> Text {
+  `{"machines": [` + machines + `], "services": [` + services + "]}"
+}
+
+// Returns a service named dns that needs 4 MB, with these other fields.
+fn dns(fields: Str) -> Text {
+  `{"name": "dns", "memory_mb": 4, "data_mb": 1, ` + fields + "}"
+}
+
+fn complaint(source: Str) -> Text {
+  _ = parse(source) catch e { return "{e}" }
+  "accepted"
+}
+
+test "a service has an instance on each of its machines" {
+  read_home = parse(file(dns(`"on": ["b", "a"]`)))
+  expect read_home.instances == [instance("dns", 4, 1), instance("dns", 4, 0)]
+  expect read_home.machines == [
+    Machine { name: "a", memory_mb: 8, devices: ["gpu"] },
+    Machine { name: "b", memory_mb: 4, devices: [] },
+  ]
+}
+
+test "a service keeps its devices" {
+  expect parse(file(dns(`"on": ["a"], "devices": ["gpu"]`))).instances
+    == [instance("dns", 4, 0, device: "gpu")]
+}
+
+test "a home that already breaks a rule is refused" {
+  expect complaint(file(dns(`"on": ["a", "a"]`))) == "two copies of dns are on a"
+  expect complaint(file(dns(`"on": ["b"], "devices": ["gpu"]`))) == "dns is on b, which has no gpu"
+  expect complaint(file(dns(`"on": ["a"]`), `{"name": "a", "memory_mb": 3}`))
+    == "the services on a need 4 MB, but it has 3 MB"
+}
+
+test "names have to be known and different" {
+  expect complaint(file(dns(`"on": ["z"]`))) == "dns is on z, which isn't listed"
+  expect complaint(file(dns(`"on": ["a"]`) + "," + dns(`"on": ["b"]`)))
+    == "two services are named dns"
+  expect complaint(file("", two_machines + "," + two_machines)) == "two machines are named a"
+}
+
+test "a bad field is refused with its path" {
+  expect parse(file(dns(`"on": []`))) fails json.Error { path: "services[0].on", .. }
+  expect complaint(file(dns(`"on": ["a"], "device": ["gpu"]`))).contains("device")
+  expect parse(
+    file("", `{"name": "a", "memory_mb": ` + each("-1", "1.5", "4294967296") + "}")
+  ) fails json.Error { path: "machines[0].memory_mb", .. }
+  expect parse(
+    file("", `{"memory_mb": 1, "name": "` + each("", " ", `a\nb`) + `"}`)
+  ) fails json.Error { path: "machines[0].name", .. }
+}
+
+test "a damaged file never causes a panic" (position: u16, new_byte: u8?) {
+  var source = file(dns(`"on": ["a"], "devices": ["gpu"]`)).into_bytes()
+  at = Int(position) % source.size
+  if new_byte is some(byte) { source[at] = byte } else { source.truncate(at) }
+  _ = parse(source) catch _ { return }
+}
