@@ -93,3 +93,5 @@ pub fn Machine.missing_device(self, instance: Instance) -> Text? {
 pub fn Home.find_machine(self, name: Str) -> Size? {
   @machines.find_where(machine => machine.name == name)
 }
+
+pub fn Home.starting_layout(self) -> Layout { @instances.map(instance => instance.host) }

@@ -1,0 +1,130 @@
+// Replays a list of moves step by step. Neither planner is trusted: this is the only way to make
+// a Plan.
+import ./home { Home, Layout, Move }
+import ./safety
+
+pub type Plan {
+  pub readonly home: Home,
+  pub readonly leaving: Size,
+  pub readonly moves: List<Move>,
+  pub readonly data_mb: Int,
+}
+  claim safety.is_valid(@home, @moves, @leaving)
+  claim @data_mb == safety.data_copied(@home, @moves)
+
+// Why a move can't be made.
+pub type Objection = impossible | missing_device(Text) | shared_machine | no_room(needed_mb: Int)
+
+// `step` counts from 0.
+pub type Rejection = bad_move(step: Size, move: Move, Objection) | left_behind(instance: Size)
+
+pub fn replay(home: Home, leaving: Size, moves: [Move]) -> Plan {
+  claim succeeds == safety.is_valid(home, moves, leaving)
+  claim if succeeds {
+    result.home == home and result.leaving == leaving and result.moves == moves
+  }
+
+  var layout = home.starting_layout(), data_mb = 0
+  for step, move in moves {
+    invariant is_layout_after(home, moves[..step], layout)
+    invariant is_safe_at_rest(home, layout)
+    invariant every earlier in 0..step { safety.is_safe_step(home, moves, earlier) }
+    invariant data_mb == safety.data_copied(home, moves[..step])
+
+    proof judge_move(home, moves, step, layout)
+    if objection(home, layout, move) is some(reason) { fail Rejection.bad_move(step, move, reason) }
+    proof allowed_move_ends_safely(home, layout, move)
+    layout[move.instance] = move.to
+    data_mb += home.instances[move.instance].data_mb
+  }
+
+  if layout.find(leaving) is some(index) { fail Rejection.left_behind(index) }
+  proof judge_end(home, moves, layout)
+  Plan { home, leaving, moves, data_mb }
+}
+
+// The source only loses an instance, so only the destination can break a rule.
+fn objection(home: Home, layout: [Size], move: Move) -> Objection? {
+  require layout.size == home.instances.size
+  claim (result is none) == is_allowed(home, layout, move)
+
+  moving = home.instances.get(move.instance) else return :impossible
+  destination = home.machines.get(move.to) else return :impossible
+  if layout[move.instance] != move.from or move.from == move.to { return :impossible }
+  if destination.missing_device(moving) is some(device) { return :missing_device(device) }
+
+  var needed_mb = Int(moving.memory_mb)
+  for index, resident in home.instances {
+    invariant needed_mb == moving.memory_mb + load(home, layout, move.to, index)
+    invariant every i in 0..index {
+      layout[i] != move.to or home.instances[i].service != moving.service
+    }
+
+    if layout[index] != move.to { continue }
+    if resident.service == moving.service { return :shared_machine }
+    needed_mb += resident.memory_mb
+  }
+
+  if needed_mb > destination.memory_mb { :no_room(needed_mb) } else { none }
+}
+
+// The rest of this file is the proof that checking each move against the layout before it comes
+// to the same as the definitions in safety.stet.
+
+// The memory that the first `count` instances use on a machine.
+spec fn load(home: Home, layout: [Size], machine: Int, count: Int) -> Int {
+  range_list(0, count).sum(index => share(home, layout, machine, index))
+}
+
+spec fn share(home: Home, layout: [Size], machine: Int, index: Int) -> Int {
+  if layout.get(index) is some(host) and host == machine {
+    safety.memory_of(home, index)
+  } else {
+    0
+  }
+}
+
+spec fn is_layout_after(home: Home, moves: [Move], layout: [Size]) -> Bool {
+  layout.size == home.instances.size
+    and every index, host in layout { host == safety.host_after(home, moves, index) }
+}
+
+spec fn is_safe_at_rest(home: Home, layout: [Size]) -> Bool {
+  layout.size == home.instances.size
+    and (every host in layout { host < home.machines.size })
+    and (every at, machine in home.machines {
+      load(home, layout, at, layout.size) <= machine.memory_mb
+    })
+    and every i, one in home.instances {
+      every j, other in home.instances {
+        if i != j and one.service == other.service { layout[i] != layout[j] }
+      }
+    }
+}
+
+spec fn is_allowed(home: Home, layout: [Size], move: Move) -> Bool {
+  layout.size == home.instances.size
+    and home.instances.get(move.instance) is some(moving)
+    and home.machines.get(move.to) is some(destination)
+    and layout[move.instance] == move.from
+    and move.from != move.to
+    and safety.respects_devices(home, move)
+    and load(home, layout, move.to, layout.size) + moving.memory_mb <= destination.memory_mb
+    and every i, other in home.instances { layout[i] != move.to or other.service != moving.service }
+}
+
+proof fn judge_move(home: Home, moves: [Move], step: Int, layout: [Size]) {
+  require 0 <= step < moves.size
+  require is_layout_after(home, moves[..step], layout), is_safe_at_rest(home, layout)
+  claim safety.is_safe_step(home, moves, step) == is_allowed(home, layout, moves[step])
+}
+
+proof fn judge_end(home: Home, moves: [Move], layout: [Size]) {
+  require is_layout_after(home, moves, layout), is_safe_at_rest(home, layout)
+  claim safety.is_safe_step(home, moves, moves.size)
+}
+
+proof fn allowed_move_ends_safely(home: Home, layout: [Size], move: Move) {
+  require is_safe_at_rest(home, layout), is_allowed(home, layout, move)
+  claim is_safe_at_rest(home, layout.with_item_at(move.instance, move.to))
+}

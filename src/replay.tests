@@ -1,0 +1,43 @@
+import ./samples { instance, machines, move }
+
+// Machine a is empty, and b and c are full.
+fn full_pair() -> Home {
+  Home.new(machines([4, 4, 4]), [instance("x", 4, 1, 10), instance("y", 4, 2, 300)])
+}
+
+test "a swap between full machines is rejected, though it would end well" {
+  expect replay(full_pair(), 0, [move(0, 1, 2), move(1, 2, 1)]) fails :bad_move(0, _, :no_room(8))
+}
+
+test "the same swap works with a temporary move, which is paid for" {
+  expect replay(full_pair(), 0, [move(0, 1, 0), move(1, 2, 1), move(0, 0, 2)]).data_mb == 320
+}
+
+test "a plan has to end with the machine empty" {
+  expect replay(full_pair(), 0, []).data_mb == 0
+  expect replay(full_pair(), 0, [move(1, 2, 0)]) fails :left_behind(1)
+}
+
+test "two copies can't share a machine, even for one step" {
+  pair = Home.new(machines([9, 9, 9]), [instance("dns", 0, 0), instance("dns", 0, 1)])
+  expect replay(pair, 0, [move(0, 0, 1), move(1, 1, 2)]) fails :bad_move(0, _, :shared_machine)
+  expect replay(pair, 0, [move(1, 1, 2), move(0, 0, 1)]).data_mb == 2
+}
+
+test "a service can't go to a machine without its device, even for one step" {
+  var three = machines([9, 9, 9])
+  three[0].devices = ["zigbee"]
+  three[2].devices = ["zigbee"]
+  tied = Home.new(three, [instance("lights", 1, 0, device: "zigbee")])
+  expect replay(tied, 0, [move(0, 0, 1), move(0, 1, 2)]) fails :bad_move(
+    0,
+    _,
+    :missing_device("zigbee"),
+  )
+  expect replay(tied, 0, [move(0, 0, 2)]).data_mb == 1
+}
+
+test "a move that makes no sense is rejected" {
+  nonsense = each(move(2, 1, 0), move(0, 1, 3), move(0, 2, 0), move(0, 1, 1))
+  expect replay(full_pair(), 0, [nonsense]) fails :bad_move(0, _, :impossible)
+}
