@@ -1,0 +1,103 @@
+// A slow and obvious planner, written from the spec, and small homes to try it on. It shares no
+// logic with the real one.
+import random
+import ./home { Home, Instance, Machine }
+import ./samples { machines }
+
+// The fewest services that can be left on the machine, and the least data and then moves that it
+// takes to leave none.
+pub data Optimum { stranded: Int, data_mb: Int, moves: Int }
+
+pub fn optimum(home: Home, leaving: Size) -> Optimum {
+  var costs = Map<List<Size>, (Int, Int)>(), changed = Deque<List<Size>>()
+  start = home.instances.map(instance => instance.host)
+  costs[start] = (0, 0)
+  changed.push_back(start)
+  while changed.pop_front() is some(hosts) {
+    (data_mb, moves) = costs.get(hosts) else panic("a layout is queued with its cost")
+    for index, instance in home.instances {
+      for to in 0..home.machines.size {
+        if not can_arrive(home, hosts, instance, to) { continue }
+        var next = copy hosts
+        next[index] = to
+        cost = (data_mb + instance.data_mb, moves + 1)
+        if costs.get(next) is some(known) and known <= cost { continue }
+        costs[next] = cost
+        changed.push_back(next)
+      }
+    }
+  }
+
+  first_there = services_on(home, start, leaving)
+  var endings = List<(Int, Int, Int)>()
+  for hosts, cost in costs {
+    left = services_on(home, hosts, leaving)
+    if left.is_empty() {
+      endings.push((0, cost.0, cost.1))
+    } else if left.all(name => first_there.has(name)) {
+      endings.push((left.size, 0, 0))
+    }
+  }
+
+  best = endings.min() else panic("the start is an ending")
+  Optimum { stranded: best.0, data_mb: best.1, moves: best.2 }
+}
+
+fn services_on(home: Home, hosts: [Size], machine: Int) -> List<Text> {
+  var names = List<Text>()
+  for index, host in hosts {
+    if host == machine { names.push(home.instances[index].service) }
+  }
+
+  names
+}
+
+fn can_arrive(home: Home, hosts: [Size], instance: Instance, to: Size) -> Bool {
+  var used = Int(instance.memory_mb)
+  for index, host in hosts {
+    if host == to { used += home.instances[index].memory_mb }
+  }
+
+  used <= home.machines[to].memory_mb
+    and not services_on(home, hosts, to).has(instance.service)
+    and instance.devices.all(device => home.machines[to].devices.has(device))
+}
+
+// Returns a home of two to four machines, with up to seven instances. The machines that stay have
+// about enough room for those of machine 0, which is when the order of moves matters most.
+pub fn tight_home(seed: u64) -> Home {
+  var rng = random.new(seed)
+  count = [2, 3, 3, 3, 3, 3, 3, 4][rng.below(8)]
+  var all: List<Machine> = machines(List.filled(count, u32(0))), instances = List<Instance>()
+  for edit machine in all {
+    if rng.below(3) > 0 { machine.devices.push("gpu") }
+  }
+
+  for number in 0..4 + rng.below(4) {
+    host = Size(if number < count { number } else { rng.below(count) })
+    if number > 0 and rng.below(6) == 0 {
+      twin = Instance { ..instances[rng.below(instances.size)], host }
+      is_taken = instances.any(other => other.service == twin.service and other.host == host)
+      if not is_taken and all[host].missing_device(twin) is none { instances.push(twin) }
+    } else {
+      instances.push(Instance {
+        service: "s{number}",
+        memory_mb: u32(if host == 0 { rng.below(6) } else { 3 + rng.below(10) }),
+        data_mb: u32(rng.below(3) * rng.below(10)),
+        devices: if rng.below(8) == 0 { all[host].devices } else { [] },
+        host,
+      })
+    }
+  }
+
+  for instance in instances {
+    all[instance.host].memory_mb += instance.memory_mb
+    if instance.host == 0 {
+      for _ in 0..instance.memory_mb { all[1 + rng.below(count - 1)].memory_mb += 1 }
+    }
+  }
+
+  all[0].memory_mb += u32(rng.below(16))
+  all[1].memory_mb += u32(rng.below(2))
+  Home.new(all, instances)
+}

@@ -1,0 +1,75 @@
+// The facts about a home that a search needs, worked out once.
+import ./home { Home, Instance }
+import ./old_placer { OldPlacer }
+
+// Less data is better, and then fewer moves.
+pub data Effort { data_mb: Int = 0, moves: Int = 0 }
+
+pub Effort is Ordered
+
+pub fn Effort.of_moving(instance: Instance) -> Effort {
+  Effort { data_mb: instance.data_mb, moves: 1 }
+}
+
+pub fn Effort.plus(self, other: Effort) -> Effort {
+  Effort { data_mb: @data_mb + other.data_mb, moves: @moves + other.moves }
+}
+
+pub fn Effort.minus(self, other: Effort) -> Effort {
+  Effort { data_mb: @data_mb - other.data_mb, moves: @moves - other.moves }
+}
+
+// How good an ending is, where lower is better. `stranded` counts the instances that are left on
+// the machine. An ending that strands any is never carried out, so its effort doesn't count.
+pub type Score { pub readonly stranded: Int, pub readonly effort: Effort }
+
+pub Score is Ordered
+
+pub fn Score.new(stranded: Int, effort: Effort) -> Score {
+  Score { stranded, effort: if stranded == 0 { effort } else { Effort {} } }
+}
+
+// `hosts` are the machines that pass the device filter. `siblings` are the service's other copies.
+// `may_stay` is true if the service began on the machine that's leaving, since no other service
+// should be reported as stranded there.
+pub data Piece { hosts: List<Size>, siblings: List<Size>, may_stay: Bool }
+
+// There's a piece for each of the home's instances.
+pub data Puzzle { home: Home, leaving: Size, pieces: List<Piece> }
+
+pub fn Puzzle.new(home: Home, leaving: Size) -> Puzzle {
+  var pieces = List<Piece>()
+  for index, instance in home.instances {
+    var siblings = List<Size>(), may_stay = false
+    for at, other in home.instances {
+      if other.service != instance.service { continue }
+      if at != index { siblings.push(at) }
+      if other.host == leaving { may_stay = true }
+    }
+
+    pieces.push(Piece {
+      hosts: OldPlacer.filter(home.machines, instance.devices),
+      siblings,
+      may_stay,
+    })
+  }
+
+  Puzzle { home, leaving, pieces }
+}
+
+// Returns each machine's unused memory.
+pub fn Puzzle.free_memory(self, layout: [Size]) -> List<Int> {
+  var free = @home.machines.map(machine => Int(machine.memory_mb))
+  for index, host in layout { free[host] -= @home.instances[index].memory_mb }
+  free
+}
+
+// Returns the instances that are on the machine that's leaving.
+pub fn Puzzle.stranded(self, layout: [Size]) -> List<Size> {
+  var found = List<Size>()
+  for index, host in layout {
+    if host == @leaving { found.push(index) }
+  }
+
+  found
+}

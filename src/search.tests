@@ -1,0 +1,79 @@
+import ./home { Home }
+import ./model { Optimum }
+import ./replay
+import ./samples { instance, machines, move }
+
+const plenty = 1_000_000
+
+fn empty_first(start: Home) -> Findings { find_moves(Puzzle(start, 0), plenty) }
+
+test "a machine with nothing on it needs no moves" {
+  found = empty_first(Home.new(machines([4, 4, 4]), [instance("x", 1, 1)]))
+  expect found.moves.is_empty() and found.stranded.is_empty() and found.is_best
+}
+
+test "the service with less data steps aside to make room" {
+  start = Home.new(machines([4, 4, 4]), [
+    instance("big", 4, 0),
+    instance("heavy", 2, 1, 900),
+    instance("light", 2, 2, 5),
+  ])
+
+  expect empty_first(start).moves == [move(2, 2, 1), move(0, 0, 2)]
+}
+
+// Only b has the device that x needs, and y and z have to trade places before x fits there.
+fn needs_a_detour() -> Home {
+  var three = machines([5, 5, 4])
+  three[0].devices = ["zigbee"]
+  three[1].devices = ["zigbee"]
+  Home.new(three, [instance("x", 2, 0, device: "zigbee"), instance("y", 4, 1), instance("z", 3, 2)])
+}
+
+test "a service waits on the machine that's being emptied" {
+  found = empty_first(needs_a_detour())
+  expect found.moves[..2] == [move(2, 2, 0), move(1, 1, 2)] and found.moves.size == 4
+}
+
+test "a layout that fits but can't be reached is no plan" {
+  var three = copy needs_a_detour().machines
+  three[0].memory_mb = 4
+  found = empty_first(Home.new(three, needs_a_detour().instances))
+  expect found.stranded == [0] and found.is_best
+}
+
+test "a search that reaches its limit says so" {
+  found = find_moves(Puzzle(needs_a_detour(), 0), 1)
+  expect found.stranded == [0] and not found.is_best
+}
+
+// Returns what was found, once it has been compared with the model.
+fn compare_with_model(start: Home) -> Findings {
+  found = empty_first(start)
+  effort = found.score.effort
+  expect found.is_best
+  expect Optimum { stranded: found.stranded.size, data_mb: effort.data_mb, moves: effort.moves }
+    == model.optimum(start, 0)
+  if found.stranded.is_empty() {
+    expect replay.replay(start, 0, found.moves).data_mb == effort.data_mb
+  }
+
+  found
+}
+
+test "it agrees with the model on any small home" (seed: u64) {
+  _ = compare_with_model(model.tight_home(seed))
+}
+
+test "it agrees with the model on homes that include detours and dead ends" {
+  set_time_limit(120s)
+  var detours = 0, dead_ends = 0
+  for seed in 0..1500 {
+    found = compare_with_model(model.tight_home(u64(seed)))
+    if Set.of(found.moves.map(step => step.instance)).size < found.moves.size { detours += 1 }
+    if not found.stranded.is_empty() { dead_ends += 1 }
+  }
+
+  expect detours >= 20
+  expect dead_ends >= 100
+}
