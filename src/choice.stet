@@ -1,0 +1,41 @@
+// Replays both planners' moves, and chooses between them.
+import ./home { Home, Move }
+import ./replay { Plan, Rejection }
+import ./safety
+
+pub type Verdict = valid(Plan) | rejected(Rejection)
+pub type Planner = old_placer | search
+pub data Winner { planner: Planner, plan: Plan }
+pub data Choice { old_placer: Verdict, search: Verdict, winner: Winner? }
+
+// If both copy the same data, the plan with fewer moves wins, and after that the search's.
+pub fn choose(home: Home, leaving: Size, old_moves: [Move], searched_moves: [Move]) -> Choice {
+  spec is_old_valid = safety.is_valid(home, old_moves, leaving)
+  spec is_searched_valid = safety.is_valid(home, searched_moves, leaving)
+  claim (result.winner is not none) == (is_old_valid or is_searched_valid)
+  claim if result.winner is some(winner) {
+    winner.plan.home == home
+      and winner.plan.leaving == leaving
+      and winner.plan.moves == if winner.planner is :search { searched_moves } else { old_moves }
+      and (if is_old_valid { winner.plan.data_mb <= safety.data_copied(home, old_moves) })
+      and (if is_searched_valid {
+        winner.plan.data_mb <= safety.data_copied(home, searched_moves)
+      })
+  }
+
+  old_placer = judge(home, leaving, old_moves)
+  search = judge(home, leaving, searched_moves)
+  var winner: Winner? = none
+  if search is :valid(plan) { winner = Winner { planner: :search, plan } }
+  if old_placer is :valid(plan) and not (search is :valid(rival) and cost(rival) <= cost(plan)) {
+    winner = Winner { planner: :old_placer, plan }
+  }
+
+  Choice { old_placer, search, winner }
+}
+
+fn judge(home: Home, leaving: Size, moves: [Move]) -> Verdict {
+  :valid(replay.replay(home, leaving, moves) catch rejection { return :rejected(rejection) })
+}
+
+fn cost(plan: Plan) -> (Int, Int) { (plan.data_mb, plan.moves.size) }
