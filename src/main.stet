@@ -1,41 +1,54 @@
-// unplug HOME MACHINE
+// unplug [--limit N] HOME MACHINE
 //
 // Prints an order of service moves that empties one machine.
 import cli
 import io
 import system
+import ./choice
 import ./home { Home }
 import ./home_file
 import ./old_placer { OldPlacer }
-import ./replay
+import ./puzzle { Puzzle }
 import ./report
+import ./search
+
+type Limit = Int where it >= 1
 
 // Plans an order of service moves that empties one machine.
 data Options {
-  file: cli.File,  // a JSON file that lists the machines and services
-  machine: Text,   // the machine to empty
+  file: cli.File,            // a JSON file that lists the machines and services
+  machine: Text,             // the machine to empty
+  limit: Limit = 2_000_000,  // how many moves a search may consider before it gives up
 }
 
 Options is cli.Cli { file as "HOME", machine as "MACHINE" }
 
 table Exit    | code: u8 {
   planned     | 0
-  no_plan     | 1
+  impossible  | 1
   bad_input   | 2
   output_lost | 3
+  gave_up     | 4
 }
 
-fn old_plan(home: Home, leaving: Size) -> (Text, Exit) {
+fn plan(home: Home, leaving: Size, limit: Limit) -> (Text, Exit) {
   proposal = OldPlacer.drain(home.machines, home.instances, leaving)
-  if not proposal.unplaced.is_empty() {
-    return ("Old placer: couldn't place {proposal.unplaced.join(", ")}\n", :no_plan)
+  puzzle = Puzzle(home, leaving)
+  found = search.find_moves(puzzle, limit)
+  chosen = choice.choose(home, leaving, proposal.moves, found.moves)
+  if found.stranded.is_empty() and chosen.search is :rejected(_) {
+    panic("the search only makes safe moves")
   }
 
-  plan = replay.replay(home, leaving, proposal.moves) catch rejected {
-    return ("Old placer: {report.rejection(home, rejected)}\n", :no_plan)
+  exit: Exit = if chosen.winner is not none {
+    :planned
+  } else if found.is_best {
+    :impossible
+  } else {
+    :gave_up
   }
 
-  ("Old placer: {report.summary(plan)}\n\n{report.steps(plan)}", :planned)
+  (report.full(puzzle, proposal.unplaced, found, chosen), exit)
 }
 
 fn complain(exit: Exit, message: Str) -> u8 {
@@ -51,7 +64,7 @@ fn main() -> u8 {
   leaving = home.find_machine(options.machine)
     else return complain(:bad_input, "there's no machine named {options.machine}")
 
-  (text, exit) = old_plan(home, leaving)
+  (text, exit) = plan(home, leaving, options.limit)
   io.write_stdout(text) catch e {
     return complain(:output_lost, "the output is incomplete: {e}")
   }

@@ -3,38 +3,101 @@ import server/scenarios { CommandResult, run_command, start_command }
 
 const example: [u8] = embed "../examples/home.json"
 
-const roomy = """
-  \{"machines": [\{"name": "a", "memory_mb": 4}, \{"name": "b", "memory_mb": 4}],
-   "services": [\{"name": "dns", "memory_mb": 1, "data_mb": 20, "on": ["a"]}]}
-  """
+const roomy = `{"machines": [{"name": "a", "memory_mb": 4}, {"name": "b", "memory_mb": 4}], `
+  + `"services": [{"name": "dns", "memory_mb": 1, "data_mb": 20, "on": ["a"]}]}`
+
+const stuck = `{"machines": [{"name": "a", "memory_mb": 9, "devices": ["gpu"]}, `
+  + `{"name": "b", "memory_mb": 4}], "services": [`
+  + `{"name": "films", "memory_mb": 1, "data_mb": 1, "devices": ["gpu"], "on": ["a"]},`
+  + `{"name": "dns", "memory_mb": 1, "data_mb": 1, "on": ["a", "b"]},`
+  + `{"name": "wiki", "memory_mb": 3, "data_mb": 1, "on": ["a"]},`
+  + `{"name": "photos", "memory_mb": 4, "data_mb": 1, "on": ["a"]}]}`
 
 fn with_tool(scene: fn()) {
-  scenarios.run(main, autostart: false, files: [("roomy", roomy), ("broken", "[")], () => {
-    scenarios.write_file("example", example)
-    scene()
-  })
+  scenarios.run(
+    main,
+    autostart: false,
+    files: [("roomy", roomy), ("stuck", stuck), ("broken", "[")],
+    () => {
+      scenarios.write_file("example", example)
+      scene()
+    },
+  )
 }
 
-test "the old placer's plan is printed if it's safe" with scenarios {
+test "the search finds a safe order where the old placer's is unsafe" with scenarios {
   with_tool(() => {
-    expect run_command("roomy a") == CommandResult {
+    expect run_command("example attic") == CommandResult {
       stdout: """
-        Old placer: 1 move, copying 20 MB
+        Old placer: unsafe at step 1: photos goes to desk, which would need 5,632 MB of its 4,096 MB
+        Search:     5 moves, copying 10,820 MB
 
-        To empty a, finish each move before you start the next:
-        1.  dns  a -> b  20 MB
+        To empty attic, follow the search's plan, one move at a time:
+        1.  dns     attic -> desk       20 MB
+        2.  wiki    desk -> attic      700 MB  temporary
+        3.  photos  closet -> desk   9,000 MB
+        4.  wiki    attic -> closet    700 MB
+        5.  lights  attic -> closet    400 MB
 
         """,
     }
   })
 }
 
-test "the step at which the old placer goes wrong is named" with scenarios {
+test "an empty machine can be unplugged at once" with scenarios {
   with_tool(() => {
-    expect run_command("example attic") == CommandResult {
-      exit_code: 1,
-      stdout: "Old placer: unsafe at step 1: photos goes to desk, which would need 5,632 MB of its 4,096 MB\n",
+    expect run_command("roomy b") == CommandResult {
+      stdout: """
+        Old placer: 0 moves, copying 0 MB
+        Search:     0 moves, copying 0 MB
+
+        Nothing runs on b. It can be unplugged now.
+
+        """,
     }
+  })
+}
+
+test "each service that can't be placed is listed with its reason" with scenarios {
+  with_tool(() => {
+    expect run_command("stuck a") == CommandResult {
+      exit_code: 1,
+      stdout: """
+        Old placer: couldn't place wiki, films, dns
+        Search:     couldn't place films, dns, photos
+
+        a can't be emptied. Couldn't place:
+        films   no other machine has gpu
+        dns     each copy needs a machine of its own, and too few would be left
+        photos  couldn't make room for its 4 MB
+
+        """,
+    }
+  })
+}
+
+test "if the search gives up, the old placer's plan is used if it's safe" with scenarios {
+  with_tool(() => {
+    expect run_command("--limit 1 roomy a") == CommandResult {
+      stdout: """
+        Old placer: 1 move, copying 20 MB
+        Search:     couldn't place dns
+
+        To empty a, follow the old placer's plan, one move at a time:
+        1.  dns  a -> b  20 MB
+
+        The search reached its limit, so a cheaper plan may exist.
+
+        """,
+    }
+  })
+}
+
+test "giving up isn't reported as there being no plan" with scenarios {
+  with_tool(() => {
+    outcome = run_command("--limit 1 example attic")
+    expect outcome.exit_code == 4
+    expect outcome.stdout.contains("The search reached its limit, so a plan may still exist.")
   })
 }
 
@@ -46,6 +109,7 @@ test "bad input exits with 2" with scenarios {
       == CommandResult { exit_code: 2, stderr: "unplug: there's no machine named z\n" }
     expect run_command("broken a").exit_code == 2
     expect run_command("roomy").exit_code == 2
+    expect run_command("--limit 0 roomy a").exit_code == 2
   })
 }
 

@@ -73,3 +73,13 @@ pub fn Puzzle.stranded(self, layout: [Size]) -> List<Size> {
 
   found
 }
+
+// Why an instance might be stranded. The first two are certain, whatever else is moved.
+pub type Obstacle = no_device | too_few_machines | no_room
+
+pub fn Puzzle.obstacle(self, index: Size) -> Obstacle {
+  piece = @pieces[index]
+  others = piece.hosts.count(host => host != @leaving)
+  if others == 0 and not @home.instances[index].devices.is_empty() { return :no_device }
+  if others <= piece.siblings.size { :too_few_machines } else { :no_room }
+}

@@ -1,10 +1,39 @@
 // Words the results for the person who will make the moves.
 import unicode
+import ./choice { Choice, Planner, Verdict }
 import ./home { Home, Move }
-import ./replay { Objection, Plan, Rejection }
+import ./puzzle { Puzzle }
+import ./replay { Objection, Plan }
+import ./search { Findings }
+
+// Says how each planner did, and then gives the winning plan or the services that are stranded.
+// `unplaced` are the services that the old placer gave up on.
+pub fn full(puzzle: Puzzle, unplaced: [Text], found: Findings, choice: Choice) -> Text {
+  home = puzzle.home
+  stranded = found.stranded.map(index => home.instances[index].service)
+  var text = "Old placer: {summary(home, choice.old_placer, unplaced)}\n"
+    + "Search:     {summary(home, choice.search, stranded)}\n\n"
+
+  match choice.winner {
+    some(winner) => {
+      text += steps(winner.planner, winner.plan)
+      if not found.is_best {
+        text += "\nThe search reached its limit, so a cheaper plan may exist.\n"
+      }
+    }
+    none => text += no_plan(puzzle, found)
+  }
+
+  text
+}
+
+table title(planner: Planner) -> Str {
+  :old_placer => "the old placer"
+  :search     => "the search"
+}
 
 // Lists the moves in order, and marks each one whose service will move again.
-pub fn steps(plan: Plan) -> Text {
+fn steps(planner: Planner, plan: Plan) -> Text {
   leaving = plan.home.machines[plan.leaving].name
   if plan.moves.is_empty() {
     return "Nothing runs on {leaving}. It can be unplugged now.\n"
@@ -26,19 +55,40 @@ pub fn steps(plan: Plan) -> Text {
     rows.push(row)
   }
 
-  "To empty {leaving}, finish each move before you start the next:\n"
+  "To empty {leaving}, follow {title(planner)}'s plan, one move at a time:\n"
     + unicode.format_table(rows, [:right, :left, :left, :right])
 }
 
-pub fn summary(plan: Plan) -> Text {
-  "{plan.moves.size.with_noun("move")}, copying {megabytes(plan.data_mb)}"
+fn no_plan(puzzle: Puzzle, found: Findings) -> Text {
+  leaving = puzzle.home.machines[puzzle.leaving].name
+  heading = if found.is_best {
+    "{leaving} can't be emptied."
+  } else {
+    "The search reached its limit, so a plan may still exist."
+  }
+
+  rows = found.stranded.map(index => stranded_row(puzzle, index))
+  "{heading} Couldn't place:\n" + unicode.format_table(rows, [])
 }
 
-pub fn rejection(home: Home, rejected: Rejection) -> Text {
-  match rejected {
-    :bad_move(step, move, objection) =>
+fn stranded_row(puzzle: Puzzle, index: Size) -> List<Text> {
+  instance = puzzle.home.instances[index]
+  reason = match puzzle.obstacle(index) {
+    :no_device => "no other machine has {instance.devices.join(" and ")}"
+    :too_few_machines => "each copy needs a machine of its own, and too few would be left"
+    :no_room => "couldn't make room for its {megabytes(instance.memory_mb)}"
+  }
+
+  [instance.service, reason]
+}
+
+fn summary(home: Home, verdict: Verdict, unplaced: [Text]) -> Text {
+  match verdict {
+    :valid(plan) => "{plan.moves.size.with_noun("move")}, copying {megabytes(plan.data_mb)}"
+    :rejected(_) if not unplaced.is_empty() => "couldn't place {unplaced.join(", ")}"
+    :rejected(:bad_move(step, move, objection)) =>
       "unsafe at step {step + 1}: {bad_move(home, move, objection)}"
-    :left_behind(index) => "leaves {home.instances[index].service} behind"
+    :rejected(:left_behind(index)) => "leaves {home.instances[index].service} behind"
   }
 }
 

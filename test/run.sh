@@ -20,8 +20,12 @@ expect_text() {
 
 example=$(dirname "$0")/../examples/home.json
 
-expect_exit 1 "$PROGRAM" "$example" attic
-expect_text out 'Old placer: '
+expect_exit 0 "$PROGRAM" "$example" attic
+expect_text out 'Old placer: unsafe at step 1'
+expect_text out '5 moves, copying 10,820 MB'
+
+expect_exit 1 "$PROGRAM" "$example" desk
+expect_text out 'no other machine has disks'
 
 expect_exit 2 "$PROGRAM" missing attic
 expect_text err 'no such file or folder'
