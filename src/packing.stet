@@ -1,0 +1,166 @@
+// Finds the best layout to end on, without asking whether safe moves can reach it. No plan can beat
+// that layout's score, so it tells the search both where to head and when to stop.
+//
+// This is a branch and bound that gives each instance a machine in turn, largest first.
+import ./home { Layout }
+import ./puzzle { Effort, Puzzle, Score }
+
+// `is_best` is false if the limit was reached before a better layout had been ruled out.
+pub data Packing { layout: Layout, score: Score, is_best: Bool }
+
+// An instance that may end on any of `choices`. The other fields are totals for this instance and
+// those after it: their memory, and the effort of moving the ones that have to move.
+data Item { index: Size, choices: List<Size>, rest_mb: Int = 0, rest_effort: Effort = Effort {} }
+
+type Packer {
+  hosts: List<Size?>,  // An instance has none until it's been given a machine.
+  free: List<Int>,
+  best: Packing,
+  steps_left: Int,
+  // The best score with which each number of items has left each amount of memory free.
+  reached: Map<(Int, List<Int>), Score> = Map(),
+}
+
+// Gives up once it has tried `limit` partial layouts.
+pub fn best_layout(puzzle: Puzzle, limit: Int) -> Packing {
+  layout = puzzle.home.starting_layout()
+  score = Score(puzzle.stranded(layout).size, Effort {})
+  var packer = Packer {
+    hosts: layout.map(host => some(host)),
+    free: puzzle.free_memory(layout),
+    best: Packing { layout, score, is_best: true },
+    steps_left: limit,
+  }
+
+  items = movable_items(puzzle)
+  for item in items { packer.lift(puzzle, item.index) }
+  stuck = packer.hosts.count(host => host == puzzle.leaving)
+  packer.pack(puzzle, items, Score(stuck, Effort {}))
+  packer.best
+}
+
+fn movable_items(puzzle: Puzzle) -> List<Item> {
+  instances = puzzle.home.instances
+  spare_mb = puzzle.free_memory(puzzle.home.starting_layout()).sum()
+  var items = List<Item>()
+  for index, piece in puzzle.pieces {
+    start = instances[index].host
+    is_stuck = start == puzzle.leaving and puzzle.obstacle(index) is not :no_room
+
+    // Moves never change the total of free memory, so what needs more than that can never move.
+    if is_stuck or instances[index].memory_mb > spare_mb or piece.hosts == [start] { continue }
+
+    choices = piece.hosts
+      .filter(host => host != puzzle.leaving or piece.may_stay)
+      .sorted_by(host => (host == puzzle.leaving, host != start))
+    items.push(Item { index, choices })
+  }
+
+  // The name keeps a service's copies together, which `is_repeat` relies on.
+  items.sort_by(
+    item => (
+      puzzle.pieces[item.index].hosts.size,
+      -Int(instances[item.index].memory_mb),
+      instances[item.index].service[..],
+    )
+  )
+
+  var rest_mb = 0, rest_effort = Effort {}
+  for at in reverse 0..items.size {
+    instance = instances[items[at].index]
+    rest_mb += instance.memory_mb
+    if instance.host == puzzle.leaving {
+      rest_effort = rest_effort.plus(Effort.of_moving(instance))
+    }
+
+    items[at].rest_mb = rest_mb
+    items[at].rest_effort = rest_effort
+  }
+
+  items
+}
+
+// Tries each way to place the items. `score` is for the instances that are placed already.
+fn Packer.pack(edit self, puzzle: Puzzle, items: [Item], score: Score) {
+  item = items.first() else {
+    if score < @best.score {
+      @best.layout = @hosts.map(host => host else panic("every item has been placed"))
+      @best.score = score
+    }
+
+    return
+  }
+
+  if not @could_improve(puzzle, items, score) { return }
+  if @steps_left == 0 {
+    @best.is_best = false
+    return
+  }
+
+  @steps_left -= 1
+  if @is_repeat(puzzle, items, score) { return }
+
+  instance = puzzle.home.instances[item.index]
+  for host in item.choices {
+    if instance.memory_mb > @free[host] { continue }
+    if puzzle.pieces[item.index].siblings.any(sibling => @hosts[sibling] == host) { continue }
+
+    @hosts[item.index] = host
+    @free[host] -= instance.memory_mb
+    @pack(
+      puzzle,
+      items[1..],
+      Score(
+        score.stranded + if host == puzzle.leaving { 1 } else { 0 },
+        if host == instance.host {
+          score.effort
+        } else {
+          score.effort.plus(Effort.of_moving(instance))
+        },
+      ),
+    )
+    @lift(puzzle, item.index)
+  }
+}
+
+fn Packer.lift(edit self, puzzle: Puzzle, index: Size) {
+  host = @hosts[index].take() else panic("only a placed instance is lifted")
+  @free[host] += puzzle.home.instances[index].memory_mb
+}
+
+// Returns false only if no way of placing the items can beat the best layout so far.
+fn Packer.could_improve(self, puzzle: Puzzle, items: [Item], score: Score) -> Bool {
+  var excess_mb = items[0].rest_mb - (@free.sum() - @free[puzzle.leaving])
+  var stranded = score.stranded
+  if excess_mb > 0 {
+    // What doesn't fit has to stay behind, and it takes the fewest services if they're the largest.
+    sizes = items
+      .filter_map(item => if puzzle.pieces[item.index].may_stay {
+        puzzle.home.instances[item.index].memory_mb
+      } else {
+        none
+      })
+      .sorted()
+    for _, size in reverse sizes {
+      if excess_mb <= 0 { break }
+      excess_mb -= size
+      stranded += 1
+    }
+  }
+
+  excess_mb <= 0 and Score(stranded, score.effort.plus(items[0].rest_effort)) < @best.score
+}
+
+// Returns true if these items have been tried with the same free memory, from a score that was no
+// worse. Otherwise it records this try.
+fn Packer.is_repeat(edit self, puzzle: Puzzle, items: [Item], score: Score) -> Bool {
+  // Between two copies of a service, it also matters where the earlier one went.
+  if puzzle.pieces[items[0].index].siblings.any(sibling => @hosts[sibling] is not none) {
+    return false
+  }
+
+  key = (items.size, @free)
+  if @reached.get(key) is some(earlier) and earlier <= score { return true }
+  @reached[key] = score
+  false
+}

@@ -1,0 +1,42 @@
+import ./home { Home }
+import ./model
+import ./samples { instance, machines }
+
+fn pack_first(start: Home) -> Packing { best_layout(Puzzle(start, 0), 1_000_000) }
+
+test "it makes room by moving the service with less data" {
+  start = Home.new(machines([4, 4, 4]), [
+    instance("big", 4, 0),
+    instance("heavy", 2, 1, 900),
+    instance("light", 2, 2, 5),
+  ])
+
+  expect pack_first(start) == Packing {
+    layout: [2, 1, 1],
+    score: Score(0, Effort { data_mb: 6, moves: 2 }),
+    is_best: true,
+  }
+
+  expect not best_layout(Puzzle(start, 0), 1).is_best
+}
+
+test "it strands one large service and not two small ones" {
+  start =
+    Home.new(machines([9, 4]), [instance("x", 2, 0), instance("y", 4, 0), instance("z", 2, 0)])
+  expect pack_first(start).layout == [1, 0, 1]
+}
+
+test "a service that's larger than all the free memory stays where it is" {
+  start =
+    Home.new(machines([1, 9, 10]), [instance("x", 1, 0), instance("y", 9, 1), instance("z", 10, 2)])
+
+  expect pack_first(start).layout == [0, 1, 2]
+}
+
+test "no plan of the model's beats the best layout" (seed: u64) {
+  start = model.tight_home(seed)
+  packed = pack_first(start)
+  plan = model.optimum(start, 0)
+  expect packed.is_best
+  expect packed.score <= Score(plan.stranded, Effort { data_mb: plan.data_mb, moves: plan.moves })
+}
