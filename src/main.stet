@@ -42,7 +42,7 @@ fn plan(home: Home, leaving: Size, limit: Limit) -> (Text, Exit) {
 
   exit: Exit = if chosen.winner is not none {
     :planned
-  } else if found.is_best {
+  } else if found.is_impossible() {
     :impossible
   } else {
     :gave_up

@@ -101,6 +101,14 @@ test "giving up isn't reported as there being no plan" with scenarios {
   })
 }
 
+test "a missing device rules out a plan even if the search gives up" with scenarios {
+  with_tool(() => {
+    outcome = run_command("--limit 1 stuck a")
+    expect outcome.exit_code == 1
+    expect outcome.stdout.contains("a can't be emptied. The search reached its limit, so this list")
+  })
+}
+
 test "bad input exits with 2" with scenarios {
   with_tool(() => {
     expect run_command("absent a")

@@ -5,8 +5,8 @@
 import ./home { Layout }
 import ./puzzle { Effort, Puzzle, Score }
 
-// `is_best` is false if the limit was reached before a better layout had been ruled out.
-pub data Packing { layout: Layout, score: Score, is_best: Bool }
+// No layout scores below `floor`. That's the same as `score`, unless the limit was reached.
+pub data Packing { layout: Layout, score: Score, floor: Score }
 
 // An instance that may end on any of `choices`. The other fields are totals for this instance and
 // those after it: their memory, and the effort of moving the ones that have to move.
@@ -15,8 +15,10 @@ data Item { index: Size, choices: List<Size>, rest_mb: Int = 0, rest_effort: Eff
 type Packer {
   hosts: List<Size?>,  // An instance has none until it's been given a machine.
   free: List<Int>,
-  best: Packing,
+  best_layout: Layout,
+  best_score: Score,
   steps_left: Int,
+  has_given_up: Bool = false,
   // The best score with which each number of items has left each amount of memory free.
   reached: Map<(Int, List<Int>), Score> = Map(),
 }
@@ -24,19 +26,20 @@ type Packer {
 // Gives up once it has tried `limit` partial layouts.
 pub fn best_layout(puzzle: Puzzle, limit: Int) -> Packing {
   layout = puzzle.home.starting_layout()
-  score = Score(puzzle.stranded(layout).size, Effort {})
   var packer = Packer {
     hosts: layout.map(host => some(host)),
     free: puzzle.free_memory(layout),
-    best: Packing { layout, score, is_best: true },
+    best_layout: layout,
+    best_score: Score(puzzle.stranded(layout).size, Effort {}),
     steps_left: limit,
   }
 
   items = movable_items(puzzle)
   for item in items { packer.lift(puzzle, item.index) }
-  stuck = packer.hosts.count(host => host == puzzle.leaving)
-  packer.pack(puzzle, items, Score(stuck, Effort {}))
-  packer.best
+  stuck = Score(packer.hosts.count(host => host == puzzle.leaving), Effort {})
+  packer.pack(puzzle, items, stuck)
+  floor = if packer.has_given_up { stuck } else { packer.best_score }
+  Packing { layout: packer.best_layout, score: packer.best_score, floor }
 }
 
 fn movable_items(puzzle: Puzzle) -> List<Item> {
@@ -83,9 +86,9 @@ fn movable_items(puzzle: Puzzle) -> List<Item> {
 // Tries each way to place the items. `score` is for the instances that are placed already.
 fn Packer.pack(edit self, puzzle: Puzzle, items: [Item], score: Score) {
   item = items.first() else {
-    if score < @best.score {
-      @best.layout = @hosts.map(host => host else panic("every item has been placed"))
-      @best.score = score
+    if score < @best_score {
+      @best_layout = @hosts.map(host => host else panic("every item has been placed"))
+      @best_score = score
     }
 
     return
@@ -93,7 +96,7 @@ fn Packer.pack(edit self, puzzle: Puzzle, items: [Item], score: Score) {
 
   if not @could_improve(puzzle, items, score) { return }
   if @steps_left == 0 {
-    @best.is_best = false
+    @has_given_up = true
     return
   }
 
@@ -107,18 +110,9 @@ fn Packer.pack(edit self, puzzle: Puzzle, items: [Item], score: Score) {
 
     @hosts[item.index] = host
     @free[host] -= instance.memory_mb
-    @pack(
-      puzzle,
-      items[1..],
-      Score(
-        score.stranded + if host == puzzle.leaving { 1 } else { 0 },
-        if host == instance.host {
-          score.effort
-        } else {
-          score.effort.plus(Effort.of_moving(instance))
-        },
-      ),
-    )
+    stranded = score.stranded + if host == puzzle.leaving { 1 } else { 0 }
+    effort = if host == instance.host { Effort {} } else { Effort.of_moving(instance) }
+    @pack(puzzle, items[1..], Score(stranded, score.effort.plus(effort)))
     @lift(puzzle, item.index)
   }
 }
@@ -148,7 +142,7 @@ fn Packer.could_improve(self, puzzle: Puzzle, items: [Item], score: Score) -> Bo
     }
   }
 
-  excess_mb <= 0 and Score(stranded, score.effort.plus(items[0].rest_effort)) < @best.score
+  excess_mb <= 0 and Score(stranded, score.effort.plus(items[0].rest_effort)) < @best_score
 }
 
 // Returns true if these items have been tried with the same free memory, from a score that was no

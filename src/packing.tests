@@ -11,13 +11,9 @@ test "it makes room by moving the service with less data" {
     instance("light", 2, 2, 5),
   ])
 
-  expect pack_first(start) == Packing {
-    layout: [2, 1, 1],
-    score: Score(0, Effort { data_mb: 6, moves: 2 }),
-    is_best: true,
-  }
-
-  expect not best_layout(Puzzle(start, 0), 1).is_best
+  score = Score(0, Effort { data_mb: 6, moves: 2 })
+  expect pack_first(start) == Packing { layout: [2, 1, 1], score, floor: score }
+  expect best_layout(Puzzle(start, 0), 1).floor == Score(0, Effort {})
 }
 
 test "it strands one large service and not two small ones" {
@@ -27,9 +23,9 @@ test "it strands one large service and not two small ones" {
 }
 
 test "a service that's larger than all the free memory stays where it is" {
+  // Everything would fit if y and z could trade places.
   start =
-    Home.new(machines([1, 9, 10]), [instance("x", 1, 0), instance("y", 9, 1), instance("z", 10, 2)])
-
+    Home.new(machines([2, 10, 9]), [instance("x", 2, 0), instance("y", 9, 1), instance("z", 8, 2)])
   expect pack_first(start).layout == [0, 1, 2]
 }
 
@@ -37,6 +33,6 @@ test "no plan of the model's beats the best layout" (seed: u64) {
   start = model.tight_home(seed)
   packed = pack_first(start)
   plan = model.optimum(start, 0)
-  expect packed.is_best
+  expect packed.floor == packed.score
   expect packed.score <= Score(plan.stranded, Effort { data_mb: plan.data_mb, moves: plan.moves })
 }

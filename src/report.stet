@@ -17,7 +17,7 @@ pub fn full(puzzle: Puzzle, unplaced: [Text], found: Findings, choice: Choice) -
   match choice.winner {
     some(winner) => {
       text += steps(winner.planner, winner.plan)
-      if not found.is_best {
+      if not found.is_best() {
         text += "\nThe search reached its limit, so a cheaper plan may exist.\n"
       }
     }
@@ -61,8 +61,10 @@ fn steps(planner: Planner, plan: Plan) -> Text {
 
 fn no_plan(puzzle: Puzzle, found: Findings) -> Text {
   leaving = puzzle.home.machines[puzzle.leaving].name
-  heading = if found.is_best {
+  heading = if found.is_best() {
     "{leaving} can't be emptied."
+  } else if found.is_impossible() {
+    "{leaving} can't be emptied. The search reached its limit, so this list may be too long."
   } else {
     "The search reached its limit, so a plan may still exist."
   }

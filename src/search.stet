@@ -1,41 +1,75 @@
 // Searches sequences of moves, including temporary ones, for the one that empties a machine and
 // copies the least data. If none empties it, it looks for the one that strands the fewest services.
-import ./home { Layout, Move }
+//
+// A real home has too many layouts to visit, so the search heads for the best one that fits, and
+// stops if it matches that one's score. But it accepts any ending that it comes to.
+import ./home { Instance, Layout, Move }
+import ./packing
 import ./puzzle { Effort, Puzzle, Score }
 
-// The best ending that was found. `is_best` is false if the search reached its limit before it had
-// ruled out a better one.
-pub data Findings { moves: List<Move>, stranded: List<Size>, score: Score, is_best: Bool }
+// The best ending that was found. No ending scores below `floor`.
+pub data Findings { moves: List<Move>, stranded: List<Size>, score: Score, floor: Score }
+
+// Returns false if the search reached its limit before it had ruled out a better ending.
+pub fn Findings.is_best(self) -> Bool { @score <= @floor }
+
+pub fn Findings.is_impossible(self) -> Bool { @floor.stranded > 0 }
+
+// A greedy search takes whichever move leaves the least to do, to have some plan early. A thorough
+// one is A*, so it comes to each layout by the cheapest way, and can rule out a better ending.
+type Strategy = greedy | thorough
+
+// Totals for the instances that aren't yet where the target has them.
+data Distance { effort: Effort = Effort {}, memory_mb: Int = 0 }
 
 // The last move on the way to a layout, and the position of the visit that it was made from.
 data Arrival { parent: Size, move: Move }
 data Visit { layout: Layout, spent: Effort, arrival: Arrival? }
 
 // A move that's waiting to be tried. Its layout isn't built until then, since most never are.
-data Candidate { rank: (Effort, Effort), arrival: Arrival }
+data Candidate { rank: (Int, Int, Int), arrival: Arrival }
 
 type Search {
+  strategy: Strategy,
+  target: packing.Packing,
   best: Findings,
   visits: List<Visit> = [],
   seen: Set<Layout> = Set(),
   waiting: Heap<Candidate> = Heap(),
 }
 
-// Gives up once it has considered `limit` moves.
+// Each stage gives up once it has considered `limit` moves.
 pub fn find_moves(puzzle: Puzzle, limit: Int) -> Findings {
-  layout = puzzle.home.starting_layout()
-  stranded = puzzle.stranded(layout)
-  var search = Search {
-    best: Findings { moves: [], stranded, score: Score(stranded.size, Effort {}), is_best: false },
+  target = packing.best_layout(puzzle, limit)
+  stranded = puzzle.stranded(puzzle.home.starting_layout())
+  score = Score(stranded.size, Effort {})
+  var best = Findings { moves: [], stranded, score, floor: target.floor }
+  for strategy in Strategy.all {
+    var search = Search { strategy, target, best }
+    search.run(puzzle, limit)
+    best = search.best
   }
 
-  var next = Visit { layout, spent: Effort {}, arrival: none }, considered = 0
-  while considered < limit {
-    considered += search.visit(puzzle, next)
-    next = search.next_visit(puzzle) else return Findings { ..search.best, is_best: true }
-  }
+  best
+}
 
-  search.best
+fn Search.run(edit self, puzzle: Puzzle, limit: Int) {
+  var next = Visit { layout: puzzle.home.starting_layout(), spent: Effort {}, arrival: none }
+  var considered = 0
+  while considered < limit and not @is_done() {
+    considered += @visit(puzzle, next)
+    next = @next_visit(puzzle) else {
+      if @strategy is :thorough { @best.floor = @best.score }
+      return
+    }
+  }
+}
+
+fn Search.is_done(self) -> Bool {
+  match @strategy {
+    :greedy => @best.score.stranded <= @target.score.stranded
+    :thorough => @best.is_best()
+  }
 }
 
 // Records the layout, and queues the moves that can be made from it. Returns how many there are.
@@ -47,28 +81,53 @@ fn Search.visit(edit self, puzzle: Puzzle, visit: Visit) -> Int {
   stranded = puzzle.stranded(visit.layout)
   score = Score(stranded.size, visit.spent)
   if score < @best.score and stranded.all(index => puzzle.pieces[index].may_stay) {
-    @best = Findings { moves: @moves_to(parent), stranded, score, is_best: false }
+    @best = Findings { moves: @moves_to(parent), stranded, score, floor: @best.floor }
   }
 
   // Whatever is still on the machine has to move at least once more.
-  var remaining = Effort {}
+  var least = visit.spent
   for index in stranded {
-    remaining = remaining.plus(Effort.of_moving(puzzle.home.instances[index]))
+    least = least.plus(Effort.of_moving(puzzle.home.instances[index]))
   }
 
-  if Score(0, visit.spent.plus(remaining)) >= @best.score { return 0 }
+  if Score(0, least) >= @best.score { return 0 }
+
+  var distance = Distance {}
+  for index, instance in puzzle.home.instances {
+    if visit.layout[index] != @target.layout[index] { distance.add(instance) }
+  }
 
   moves = safe_moves(puzzle, visit.layout)
   for move in moves {
-    effort = Effort.of_moving(puzzle.home.instances[move.instance])
-    var after = remaining
-    if move.from == puzzle.leaving { after = after.minus(effort) }
-    if move.to == puzzle.leaving { after = after.plus(effort) }
-    rank = (visit.spent.plus(effort).plus(after), after)
+    instance = puzzle.home.instances[move.instance]
+    var left = copy distance
+    if move.to == @target.layout[move.instance] { left.remove(instance) }
+    if move.from == @target.layout[move.instance] { left.add(instance) }
+    rank = @strategy.rank(visit.spent.plus(Effort.of_moving(instance)), left)
     @waiting.push(Candidate { rank, arrival: Arrival { parent, move } }, comes_first)
   }
 
   moves.size
+}
+
+// The lowest rank is tried first. Ties go to whatever is nearer the target, or every order of the
+// same moves would be tried.
+fn Strategy.rank(self, spent: Effort, left: Distance) -> (Int, Int, Int) {
+  total = spent.plus(left.effort)
+  match self {
+    :greedy => (left.effort.moves, left.memory_mb, total.data_mb)
+    :thorough => (total.data_mb, total.moves, left.effort.moves)
+  }
+}
+
+fn Distance.add(edit self, instance: Instance) {
+  @effort = @effort.plus(Effort.of_moving(instance))
+  @memory_mb += instance.memory_mb
+}
+
+fn Distance.remove(edit self, instance: Instance) {
+  @effort = @effort.minus(Effort.of_moving(instance))
+  @memory_mb -= instance.memory_mb
 }
 
 // Takes moves from the queue until one leads to a new layout.

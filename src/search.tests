@@ -9,7 +9,7 @@ fn empty_first(start: Home) -> Findings { find_moves(Puzzle(start, 0), plenty) }
 
 test "a machine with nothing on it needs no moves" {
   found = empty_first(Home.new(machines([4, 4, 4]), [instance("x", 1, 1)]))
-  expect found.moves.is_empty() and found.stranded.is_empty() and found.is_best
+  expect found.moves.is_empty() and found.stranded.is_empty() and found.is_best()
 }
 
 test "the service with less data steps aside to make room" {
@@ -39,19 +39,19 @@ test "a layout that fits but can't be reached is no plan" {
   var three = copy needs_a_detour().machines
   three[0].memory_mb = 4
   found = empty_first(Home.new(three, needs_a_detour().instances))
-  expect found.stranded == [0] and found.is_best
+  expect found.stranded == [0] and found.is_best()
 }
 
 test "a search that reaches its limit says so" {
   found = find_moves(Puzzle(needs_a_detour(), 0), 1)
-  expect found.stranded == [0] and not found.is_best
+  expect found.stranded == [0] and not found.is_best()
 }
 
 // Returns what was found, once it has been compared with the model.
 fn compare_with_model(start: Home) -> Findings {
   found = empty_first(start)
   effort = found.score.effort
-  expect found.is_best
+  expect found.is_best()
   expect Optimum { stranded: found.stranded.size, data_mb: effort.data_mb, moves: effort.moves }
     == model.optimum(start, 0)
   if found.stranded.is_empty() {
@@ -76,4 +76,31 @@ test "it agrees with the model on homes that include detours and dead ends" {
 
   expect detours >= 20
   expect dead_ends >= 100
+}
+
+test "a search that's cut short claims no more than is true" {
+  set_time_limit(120s)
+  for seed in 0..300 {
+    start = model.tight_home(u64(seed))
+    optimum = model.optimum(start, 0)
+    truth = Score(optimum.stranded, Effort { data_mb: optimum.data_mb, moves: optimum.moves })
+    for limit in [1, 3, 10, 30, 100] {
+      found = find_moves(Puzzle(start, 0), limit)
+      expect found.floor <= truth <= found.score
+    }
+  }
+}
+
+test "thirty small services don't hide a detour" {
+  var three = copy needs_a_detour().machines, instances = copy needs_a_detour().instances
+  for edit machine in three { machine.memory_mb = machine.memory_mb * 1000 + 10 }
+  three[2].memory_mb += 10
+  for edit large in instances {
+    large.memory_mb *= 1000
+    large.data_mb = 5000
+  }
+
+  for number in 0..30 { instances.push(instance("small{number}", 1, number % 3)) }
+  found = empty_first(Home.new(three, instances))
+  expect found.score == Score(0, Effort { data_mb: 4 * 5000 + 10, moves: 4 + 10 })
 }
