@@ -6,6 +6,8 @@
   differences as moves. If it only moved the services of the machine being emptied, it would have
   no space during a move to ignore, and could never copy more than another plan.
 - **May moves overlap?** Here they don't. Each one finishes before the next begins.
+- **How long may the search take?** The problem is exponential, so the search has a limit, which
+  `--limit` raises. If that left anything unsettled, the output says so.
 
 ## Rules that must always hold
 1. No machine exceeds its memory at any step, counting a service in transit on both machines.
@@ -14,3 +16,15 @@
 4. After a printed plan, the machine is empty, and every service is still running somewhere.
 5. Of the two plans, the one that's printed is valid, and no valid one copies less data.
 6. I'm never told that there's no plan when there is one.
+
+## Other rules
+- A home may have any number of machines, and not only three.
+- A service's memory and data are the same for each of its copies. Any number of services can share
+  a device, and a machine that lists a device's name counts as having it.
+- A home that already breaks a rule, or has a field that isn't known, is refused.
+- Amounts are whole megabytes, from 0 to 4,294,967,295.
+- If both plans copy the same data, the one with fewer moves wins, and after that the search's.
+- If the machine can't be emptied, no moves are printed. The services that are listed are a smallest
+  set that would have to stay on it, and began there. Another set of that size may do as well.
+- To the old placer, the emptiest machine has the most free megabytes, and a tie goes to the one
+  that's listed first.
