@@ -15,6 +15,7 @@ data Item { index: Size, choices: List<Size>, rest_mb: Int = 0, rest_effort: Eff
 type Packer {
   hosts: List<Size?>,  // An instance has none until it's been given a machine.
   free: List<Int>,
+  spare: List<Int>,  // What would be free if the instances with no machine stayed where they began.
   best_layout: Layout,
   best_score: Score,
   steps_left: Int,
@@ -29,6 +30,7 @@ pub fn best_layout(puzzle: Puzzle, limit: Int) -> Packing {
   var packer = Packer {
     hosts: layout.map(host => some(host)),
     free: puzzle.free_memory(layout),
+    spare: puzzle.free_memory(layout),
     best_layout: layout,
     best_score: Score(puzzle.stranded(layout).size, Effort {}),
     steps_left: limit,
@@ -53,9 +55,7 @@ fn movable_items(puzzle: Puzzle) -> List<Item> {
     // Moves never change the total of free memory, so what needs more than that can never move.
     if is_stuck or instances[index].memory_mb > spare_mb or piece.hosts == [start] { continue }
 
-    choices = piece.hosts
-      .filter(host => host != puzzle.leaving or piece.may_stay)
-      .sorted_by(host => (host == puzzle.leaving, host != start))
+    choices = piece.hosts.filter(host => host != puzzle.leaving or piece.may_stay)
     items.push(Item { index, choices })
   }
 
@@ -104,12 +104,15 @@ fn Packer.pack(edit self, puzzle: Puzzle, items: [Item], score: Score) {
   if @is_repeat(puzzle, items, score) { return }
 
   instance = puzzle.home.instances[item.index]
-  for host in item.choices {
+
+  // A good layout prunes the rest, so start with the choices that displace nothing.
+  choices =
+    item.choices.sorted_by(host => (host == puzzle.leaving, host != instance.host, -@spare[host]))
+  for host in choices {
     if instance.memory_mb > @free[host] { continue }
     if puzzle.pieces[item.index].siblings.any(sibling => @hosts[sibling] == host) { continue }
 
-    @hosts[item.index] = host
-    @free[host] -= instance.memory_mb
+    @place(puzzle, item.index, host)
     stranded = score.stranded + if host == puzzle.leaving { 1 } else { 0 }
     effort = if host == instance.host { Effort {} } else { Effort.of_moving(instance) }
     @pack(puzzle, items[1..], Score(stranded, score.effort.plus(effort)))
@@ -117,9 +120,20 @@ fn Packer.pack(edit self, puzzle: Puzzle, items: [Item], score: Score) {
   }
 }
 
+fn Packer.place(edit self, puzzle: Puzzle, index: Size, host: Size) {
+  instance = puzzle.home.instances[index]
+  @hosts[index] = host
+  @free[host] -= instance.memory_mb
+  @spare[host] -= instance.memory_mb
+  @spare[instance.host] += instance.memory_mb
+}
+
 fn Packer.lift(edit self, puzzle: Puzzle, index: Size) {
   host = @hosts[index].take() else panic("only a placed instance is lifted")
-  @free[host] += puzzle.home.instances[index].memory_mb
+  instance = puzzle.home.instances[index]
+  @free[host] += instance.memory_mb
+  @spare[host] += instance.memory_mb
+  @spare[instance.host] -= instance.memory_mb
 }
 
 // Returns false only if no way of placing the items can beat the best layout so far.
