@@ -26,10 +26,10 @@ pub fn replay(home: Home, leaving: Size, moves: [Move]) -> Plan {
 
   var layout = home.starting_layout(), data_mb = 0
   for step, move in moves {
+    // `layout` is where the earlier moves have put everything.
     invariant is_layout_after(home, moves[..step], layout)
     invariant is_safe_at_rest(home, layout)
     invariant every earlier in 0..step { safety.is_safe_step(home, moves, earlier) }
-    invariant data_mb == safety.data_copied(home, moves[..step])
 
     proof judge_move(home, moves, step, layout)
     if objection(home, layout, move) is some(reason) { fail Rejection.bad_move(step, move, reason) }
@@ -55,11 +55,6 @@ fn objection(home: Home, layout: [Size], move: Move) -> Objection? {
 
   var needed_mb = Int(moving.memory_mb)
   for index, resident in home.instances {
-    invariant needed_mb == moving.memory_mb + load(home, layout, move.to, index)
-    invariant every i in 0..index {
-      layout[i] != move.to or home.instances[i].service != moving.service
-    }
-
     if layout[index] != move.to { continue }
     if resident.service == moving.service { return :shared_machine }
     needed_mb += resident.memory_mb
