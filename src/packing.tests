@@ -1,3 +1,4 @@
+import ./drawn
 import ./home { Home }
 import ./model
 import ./samples { instance, machines }
@@ -29,10 +30,15 @@ test "a service that's larger than all the free memory stays where it is" {
   expect pack_first(start).layout == [0, 1, 2]
 }
 
-test "no plan of the model's beats the best layout" (seed: u64) {
-  start = model.tight_home(seed)
-  packed = pack_first(start)
-  plan = model.optimum(start, 0)
+fn compare_with_model(start: Home, leaving: Size) {
+  packed = best_layout(Puzzle(start, leaving), 1_000_000)
+  plan = model.optimum(start, leaving)
   expect packed.floor == packed.score
   expect packed.score <= Score(plan.stranded, Effort { data_mb: plan.data_mb, moves: plan.moves })
+}
+
+test "no plan of the model's beats the best layout" (seed: u64) {
+  compare_with_model(model.tight_home(seed), 0)
+  job = drawn.varied_job(seed)
+  compare_with_model(job.home, job.leaving)
 }

@@ -1,3 +1,4 @@
+import ./drawn
 import ./home { Home }
 import ./model { Optimum }
 import ./replay
@@ -48,14 +49,14 @@ test "a search that reaches its limit says so" {
 }
 
 // Returns what was found, once it has been compared with the model.
-fn compare_with_model(start: Home) -> Findings {
-  found = empty_first(start)
+fn compare_with_model(start: Home, leaving: Size = 0) -> Findings {
+  found = find_moves(Puzzle(start, leaving), plenty)
   effort = found.score.effort
   expect found.is_best()
   expect Optimum { stranded: found.stranded.size, data_mb: effort.data_mb, moves: effort.moves }
-    == model.optimum(start, 0)
+    == model.optimum(start, leaving)
   if found.stranded.is_empty() {
-    expect replay.replay(start, 0, found.moves).data_mb == effort.data_mb
+    expect replay.replay(start, leaving, found.moves).data_mb == effort.data_mb
   }
 
   found
@@ -63,6 +64,8 @@ fn compare_with_model(start: Home) -> Findings {
 
 test "it agrees with the model on any small home" (seed: u64) {
   _ = compare_with_model(model.tight_home(seed))
+  job = drawn.varied_job(seed)
+  _ = compare_with_model(job.home, job.leaving)
 }
 
 test "it agrees with the model on homes that include detours and dead ends" {
@@ -76,6 +79,33 @@ test "it agrees with the model on homes that include detours and dead ends" {
 
   expect detours >= 20
   expect dead_ends >= 100
+}
+
+test "it agrees with the model whichever machine leaves, with several devices and copies" {
+  set_time_limit(120s)
+  var kinds = Map<Text, Int>()
+  for seed in 0..1500 {
+    job = drawn.varied_job(u64(seed))
+    found = compare_with_model(job.home, job.leaving)
+    kinds.increment("machine {job.leaving}")
+    if not found.stranded.is_empty() {
+      kinds.increment("dead end")
+      continue
+    }
+
+    moved = Set.of(found.moves.map(step => step.instance)).map(index => job.home.instances[index])
+    if moved.size < found.moves.size { kinds.increment("detour") }
+    if moved.any(one => one.devices.size >= 2) { kinds.increment("several devices") }
+    if moved.any(one => job.home.instances.count(other => other.service == one.service) >= 2) {
+      kinds.increment("several copies")
+    }
+  }
+
+  for kind in [
+    "machine 0", "machine 3", "dead end", "detour", "several devices", "several copies",
+  ] {
+    expect (kinds.get(kind) else 0) >= 20
+  }
 }
 
 test "a search that's cut short claims no more than is true" {

@@ -1,0 +1,102 @@
+// Draws homes of every shape that a file can describe, small enough for the model.
+import random { Rng }
+import ./home { Home, Instance, Machine }
+
+pub data Job { home: Home, leaving: Size }
+
+const device_names: List<Text> = ["gpu", "zigbee", "usb disk"]
+
+// Some of these begin with another, need escaping in JSON, or are words that the program prints.
+const machine_names: List<Text> = ["attic", "desk", "desk 2", "Küche", "書斎", `"old" one`]
+
+const service_names: List<Text> = [
+  "dns",
+  "dns2",
+  "DNS",
+  "wiki",
+  "temporary",
+  "photos 3",
+  "café",
+  `c:\games`,
+  "attic",
+]
+
+// Returns a home of one to five machines, of which any may be the one to empty. A service may have
+// several copies and need several devices. The machines that stay have about enough room.
+pub fn varied_job(seed: u64) -> Job {
+  var rng = random.new(seed)
+  count = Size([1, 2, 3, 3, 3, 3, 3, 3, 3, 3, 4, 4, 4, 4, 4, 5][rng.below(16)])
+  leaving = Size(rng.below(count))
+  var machines = draw_machines(edit rng, count), instances = List<Instance>()
+  most = if count == 5 { 5 } else { 7 }
+  for number, name in rng.sample(service_names, Size(most - rng.below(4))) {
+    host = Size(if number < count { (leaving + 1 + number) % count } else { rng.below(count) })
+    memory_mb = u32(if host == leaving { rng.below(7) } else { 3 + rng.below(10) })
+    copies = draw_service(edit rng, machines, name, memory_mb, host)
+    if instances.size + copies.size <= most { instances += copies }
+  }
+
+  for instance in instances {
+    machines[instance.host].memory_mb += instance.memory_mb
+    if instance.host == leaving and count > 1 {
+      for _ in 0..instance.memory_mb {
+        machines[(leaving + 1 + rng.below(count - 1)) % count].memory_mb += 1
+      }
+    }
+  }
+
+  machines[leaving].memory_mb += u32(rng.below(16))
+  machines[rng.below(count)].memory_mb += u32(rng.below(4) * rng.below(6))
+
+  // The largest unit takes sums past 32 bits.
+  unit = u32([1, 1, 512, 30_000_000][rng.below(4)])
+  for edit machine in machines { machine.memory_mb *= unit }
+  for edit instance in instances {
+    instance.memory_mb *= unit
+    instance.data_mb *= unit
+  }
+
+  Job { home: Home.new(machines, instances), leaving }
+}
+
+// They have no memory yet.
+fn draw_machines(edit rng: Rng, count: Size) -> List<Machine> {
+  var machines = List<Machine>()
+  for name in rng.sample(machine_names, count) {
+    devices = rng.sample(device_names, Size([0, 1, 2, 2, 2, 3, 3, 3][rng.below(8)]))
+    machines.push(Machine { name, memory_mb: 0, devices })
+  }
+
+  machines
+}
+
+// Returns the copies of a service, in any order. One of them is on `host`.
+fn draw_service(
+  edit rng: Rng,
+  machines: [Machine],
+  name: Str,
+  memory_mb: u32,
+  host: Size,
+) -> List<Instance> {
+  attached = machines[host].devices
+  first = Instance {
+    service: name,
+    memory_mb,
+    data_mb: u32(rng.below(3) * rng.below(50)),
+    devices: rng.sample(attached, Size(min([0, 0, 0, 0, 1, 2, 2, 3][rng.below(8)], attached.size))),
+    host,
+  }
+
+  var copies: List<Instance> = [first]
+  if rng.below(4) == 0 {
+    for at, machine in machines {
+      has_devices = first.devices.all(device => machine.devices.has(device))
+      if at != host and has_devices and rng.below(2) == 0 {
+        copies.push(Instance { ..first, host: at })
+      }
+    }
+  }
+
+  rng.shuffle(edit copies)
+  copies
+}
