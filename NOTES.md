@@ -26,5 +26,9 @@
 - If both plans copy the same data, the one with fewer moves wins, and after that the search's.
 - If the machine can't be emptied, no moves are printed. The services that are listed are a smallest
   set that would have to stay on it, and began there. Another set of that size may do as well.
-- To the old placer, the emptiest machine has the most free megabytes, and a tie goes to the one
-  that's listed first.
+- The old placer takes the services largest first, and gives each copy the emptiest machine that has
+  its devices and room for it, and wasn't given another copy. The emptiest has the most megabytes
+  that it hasn't given out yet. Ties go to the service or machine that's listed first.
+- If the old placer can't place every copy of a service, it names the service and places none.
+  Otherwise a copy that's already on a chosen machine stays, and the rest, in the order of `on`, go
+  to the other chosen machines, emptiest first.
