@@ -1,4 +1,5 @@
 // Draws homes of every shape that a file can describe, small enough for the model.
+import json
 import random { Rng }
 import ./home { Home, Instance, Machine }
 
@@ -99,4 +100,24 @@ fn draw_service(
 
   rng.shuffle(edit copies)
   copies
+}
+
+// Returns the JSON that describes a home. A service's copies have to be next to each other.
+pub fn file(home: Home) -> Text {
+  machines = home.machines.map(machine => entry(machine.name, machine.memory_mb, machine.devices))
+  var services = List<Text>()
+  for copies in home.instances.chunks_by(one => one.service[..]) {
+    first = copies[0]
+    on = copies.map(one => home.machines[one.host].name)
+    more = `, "data_mb": ` + "{first.data_mb}" + `, "on": ` + json.encode(on)
+    services.push(entry(first.service, first.memory_mb, first.devices, more))
+  }
+
+  `{"machines": [` + machines.join(", ") + `], "services": [` + services.join(", ") + "]}"
+}
+
+fn entry(name: Text, memory_mb: u32, devices: List<Text>, more: Str = "") -> Text {
+  var text = `{"name": ` + json.encode(name) + `, "memory_mb": ` + "{memory_mb}"
+  if not devices.is_empty() { text += `, "devices": ` + json.encode(devices) }
+  text + more + "}"
 }

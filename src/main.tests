@@ -1,5 +1,9 @@
 // These tests run the real main, and the real Go code, on a simulated machine.
+import shlex
 import server/scenarios { CommandResult, run_command, start_command }
+import ./drawn { Job }
+import ./model
+import ./reader { Printout }
 
 const example: [u8] = embed "../examples/home.json"
 
@@ -127,4 +131,56 @@ test "a plan that can't be written exits with 3" with scenarios {
     process.close_output()
     expect process.wait_for_exit(1m) == 3
   })
+}
+
+fn run_job(job: Job) -> Printout {
+  scenarios.write_file("drawn", drawn.file(job.home))
+  reader.read(run_command(shlex.join(["drawn", job.home.machines[job.leaving].name])))
+}
+
+// Follows the printed steps, and checks that they're those of the planner that's named.
+fn check_plan(job: Job, printout: Printout) -> reader.Followed {
+  followed = reader.follow(job, printout.rows)
+  name = job.home.machines[job.leaving].name
+  expect printout.search == followed.summary()
+  expect followed.moves == search.find_moves(Puzzle(job.home, job.leaving), 2_000_000).moves
+  expect printout.heading
+    == if followed.moves.is_empty() {
+      "Nothing runs on {name}. It can be unplugged now."
+    } else {
+      "To empty {name}, follow the search's plan, one move at a time:"
+    }
+
+  followed
+}
+
+// Runs the command on a drawn home, and checks all that it prints.
+fn check_job(job: Job) -> Printout {
+  printout = run_job(job)
+  optimum = model.optimum(job.home, job.leaving)
+  proposal = OldPlacer.drain(job.home.machines, job.home.instances, job.leaving)
+  expect printout.old_placer == reader.verdict_on(job, proposal)
+  expect printout.footer == ""
+  expect printout.exit_code == if optimum.stranded == 0 { 0 } else { 1 }
+  if printout.exit_code == 0 {
+    followed = check_plan(job, printout)
+    expect (followed.data_mb, followed.moves.size) == (optimum.data_mb, optimum.moves)
+  }
+
+  printout
+}
+
+test "what's printed is true of any small home" (seed: u64) with scenarios {
+  with_tool(() => { _ = check_job(drawn.varied_job(seed)) })
+}
+
+test "what's printed is true of homes that have each kind of answer" with scenarios {
+  set_time_limit(120s)
+  var printouts = List<Printout>()
+  with_tool(() => for seed in 0..600 { printouts.push(check_job(drawn.varied_job(u64(seed)))) })
+
+  expect printouts.count(one => one.rows.any(row => row.get(4) == "temporary")) >= 10
+  for words in ["copying", "couldn't place", "which would need"] {
+    expect printouts.count(one => one.old_placer.contains(words)) >= 10
+  }
 }

@@ -52,13 +52,17 @@ fn services_on(home: Home, hosts: [Size], machine: Int) -> List<Text> {
   names
 }
 
-fn can_arrive(home: Home, hosts: [Size], instance: Instance, to: Size) -> Bool {
-  var used = Int(instance.memory_mb)
+pub fn memory_used(home: Home, hosts: [Size], machine: Size) -> Int {
+  var used = 0
   for index, host in hosts {
-    if host == to { used += home.instances[index].memory_mb }
+    if host == machine { used += home.instances[index].memory_mb }
   }
 
-  used <= home.machines[to].memory_mb
+  used
+}
+
+pub fn can_arrive(home: Home, hosts: [Size], instance: Instance, to: Size) -> Bool {
+  memory_used(home, hosts, to) + instance.memory_mb <= home.machines[to].memory_mb
     and not services_on(home, hosts, to).has(instance.service)
     and instance.devices.all(device => home.machines[to].devices.has(device))
 }
