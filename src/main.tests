@@ -154,6 +154,39 @@ fn check_plan(job: Job, printout: Printout) -> reader.Followed {
   followed
 }
 
+// Checks that the listed services began on the machine and could be the only ones left there, and
+// that each one's reason is true.
+fn check_stranded(job: Job, printout: Printout) {
+  names = printout.rows.map(row => row[0])
+  expect printout.search == "couldn't place {names.join(", ")}"
+  endings = model.layouts_leaving(job.home, job.leaving, names)
+  expect not endings.is_empty()
+
+  for row in printout.rows {
+    copies = job.home.instances.filter(one => one.service == row[0])
+    listed = copies.first_where(one => one.host == job.leaving) else panic("{row[0]} wasn't there")
+    var suitable = List<Size>()
+    for at, machine in job.home.machines {
+      has_devices = listed.devices.all(device => machine.devices.has(device))
+      if at != job.leaving and has_devices { suitable.push(at) }
+    }
+
+    expect row[1..].join("  ")
+      == if suitable.is_empty() and not listed.devices.is_empty() {
+        "no other machine has {listed.devices.join(" and ")}"
+      } else if suitable.size < copies.size {
+        "each copy needs a machine of its own, and too few would be left"
+      } else {
+        "couldn't make room for its {Int(listed.memory_mb).with_commas()} MB"
+      }
+
+    // However the others are placed, there's nowhere for this one to go.
+    expect endings.all(
+      hosts => not suitable.any(to => model.can_arrive(job.home, hosts, listed, to))
+    )
+  }
+}
+
 // Runs the command on a drawn home, and checks all that it prints.
 fn check_job(job: Job) -> Printout {
   printout = run_job(job)
@@ -165,6 +198,11 @@ fn check_job(job: Job) -> Printout {
   if printout.exit_code == 0 {
     followed = check_plan(job, printout)
     expect (followed.data_mb, followed.moves.size) == (optimum.data_mb, optimum.moves)
+  } else {
+    check_stranded(job, printout)
+    expect printout.heading
+      == "{job.home.machines[job.leaving].name} can't be emptied. Couldn't place:"
+    expect printout.rows.size == optimum.stranded
   }
 
   printout
@@ -180,6 +218,11 @@ test "what's printed is true of homes that have each kind of answer" with scenar
   with_tool(() => for seed in 0..600 { printouts.push(check_job(drawn.varied_job(u64(seed)))) })
 
   expect printouts.count(one => one.rows.any(row => row.get(4) == "temporary")) >= 10
+  expect printouts.count(one => one.exit_code == 1 and one.rows.size >= 2) >= 10
+  for words in ["no other machine has", "gpu and", "each copy needs", "couldn't make room"] {
+    expect printouts.count(one => one.rows.any(row => row[1].contains(words))) >= 10
+  }
+
   for words in ["copying", "couldn't place", "which would need"] {
     expect printouts.count(one => one.old_placer.contains(words)) >= 10
   }

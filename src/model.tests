@@ -8,7 +8,8 @@ import ./samples { machines }
 // takes to leave none.
 pub data Optimum { stranded: Int, data_mb: Int, moves: Int }
 
-pub fn optimum(home: Home, leaving: Size) -> Optimum {
+// Returns every layout that safe moves can lead to, with the least data and then moves it takes.
+fn reachable(home: Home) -> Map<List<Size>, (Int, Int)> {
   var costs = Map<List<Size>, (Int, Int)>(), changed = Deque<List<Size>>()
   start = home.instances.map(instance => instance.host)
   costs[start] = (0, 0)
@@ -28,9 +29,13 @@ pub fn optimum(home: Home, leaving: Size) -> Optimum {
     }
   }
 
-  first_there = services_on(home, start, leaving)
+  costs
+}
+
+pub fn optimum(home: Home, leaving: Size) -> Optimum {
+  first_there = services_on(home, home.instances.map(instance => instance.host), leaving)
   var endings = List<(Int, Int, Int)>()
-  for hosts, cost in costs {
+  for hosts, cost in reachable(home) {
     left = services_on(home, hosts, leaving)
     if left.is_empty() {
       endings.push((0, cost.0, cost.1))
@@ -41,6 +46,13 @@ pub fn optimum(home: Home, leaving: Size) -> Optimum {
 
   best = endings.min() else panic("the start is an ending")
   Optimum { stranded: best.0, data_mb: best.1, moves: best.2 }
+}
+
+// Returns the layouts that safe moves can lead to, where just these services are on the machine.
+pub fn layouts_leaving(home: Home, leaving: Size, services: [Text]) -> List<List<Size>> {
+  reachable(home)
+    .keys()
+    .filter(hosts => services_on(home, hosts, leaving).sorted() == services.sorted())
 }
 
 fn services_on(home: Home, hosts: [Size], machine: Int) -> List<Text> {
