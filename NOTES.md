@@ -26,6 +26,9 @@
 - If both plans copy the same data, the one with fewer moves wins, and after that the search's.
 - If the machine can't be emptied, no moves are printed. The services that are listed are a smallest
   set that would have to stay on it, and began there. Another set of that size may do as well.
+- A service's reason is the first of these that applies: no other machine has all its devices, fewer
+  of those are left than it has copies, or room couldn't be made. If the search reached its limit,
+  the last only says that it stopped before it found room.
 - The old placer takes the services largest first, and gives each copy the emptiest machine that has
   its devices and room for it, and wasn't given another copy. The emptiest has the most megabytes
   that it hasn't given out yet. Ties go to the service or machine that's listed first.

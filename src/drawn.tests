@@ -5,6 +5,8 @@ import ./home { Home, Instance, Machine }
 
 pub data Job { home: Home, leaving: Size }
 
+pub fn Job.leaving_name(self) -> Str { @home.machines[@leaving].name }
+
 const device_names: List<Text> = ["gpu", "zigbee", "usb disk"]
 
 // Some of these begin with another, need escaping in JSON, or are words that the program prints.

@@ -2,8 +2,9 @@
 import shlex
 import server/scenarios { CommandResult, run_command, start_command }
 import ./drawn { Job }
+import ./home { Move }
 import ./model
-import ./reader { Printout }
+import ./reader { Followed, Printout }
 
 const example: [u8] = embed "../examples/home.json"
 
@@ -113,6 +114,14 @@ test "a missing device rules out a plan even if the search gives up" with scenar
   })
 }
 
+test "giving up isn't reported as a lack of room" with scenarios {
+  with_tool(() => {
+    // There's room on b for wiki.
+    expect run_command("--limit 1 stuck a").stdout
+      .contains("wiki    the search stopped before it found room for its 3 MB\n")
+  })
+}
+
 test "bad input exits with 2" with scenarios {
   with_tool(() => {
     expect run_command("absent a")
@@ -133,17 +142,22 @@ test "a plan that can't be written exits with 3" with scenarios {
   })
 }
 
-fn run_job(job: Job) -> Printout {
+fn run_job(job: Job, limit: Limit?) -> Printout {
   scenarios.write_file("drawn", drawn.file(job.home))
-  reader.read(run_command(shlex.join(["drawn", job.home.machines[job.leaving].name])))
+  option = if limit is some(moves) { "--limit {moves} " } else { "" }
+  reader.read(run_command(option + shlex.join(["drawn", job.leaving_name()])))
 }
 
 // Follows the printed steps, and checks that they're those of the planner that's named.
-fn check_plan(job: Job, printout: Printout) -> reader.Followed {
+fn check_plan(job: Job, printout: Printout, found: search.Findings, old_moves: [Move]) -> Followed {
   followed = reader.follow(job, printout.rows)
-  name = job.home.machines[job.leaving].name
-  expect printout.search == followed.summary()
-  expect followed.moves == search.find_moves(Puzzle(job.home, job.leaving), 2_000_000).moves
+  name = job.leaving_name()
+  if printout.heading == "To empty {name}, follow the old placer's plan, one move at a time:" {
+    expect followed.moves == old_moves and printout.old_placer == followed.summary()
+    return followed
+  }
+
+  expect followed.moves == found.moves and printout.search == followed.summary()
   expect printout.heading
     == if followed.moves.is_empty() {
       "Nothing runs on {name}. It can be unplugged now."
@@ -176,40 +190,80 @@ fn check_stranded(job: Job, printout: Printout) {
         "no other machine has {listed.devices.join(" and ")}"
       } else if suitable.size < copies.size {
         "each copy needs a machine of its own, and too few would be left"
+      } else if printout.mentions_limit() {
+        "the search stopped before it found room for its {Int(listed.memory_mb).with_commas()} MB"
       } else {
         "couldn't make room for its {Int(listed.memory_mb).with_commas()} MB"
       }
 
-    // However the others are placed, there's nowhere for this one to go.
+    if row[1].starts_with("the search stopped") { continue }
+
+    // Any other reason says that this one has nowhere to go, however the others are placed.
     expect endings.all(
       hosts => not suitable.any(to => model.can_arrive(job.home, hosts, listed, to))
     )
   }
 }
 
-// Runs the command on a drawn home, and checks all that it prints.
-fn check_job(job: Job) -> Printout {
-  printout = run_job(job)
+// Runs the command on a drawn home, and checks all that it prints. Whatever it doesn't put down to
+// the limit has to be the model's answer.
+fn check_job(job: Job, limit: Limit? = none) -> Printout {
+  printout = run_job(job, limit)
   optimum = model.optimum(job.home, job.leaving)
+  found = search.find_moves(Puzzle(job.home, job.leaving), limit else 2_000_000)
   proposal = OldPlacer.drain(job.home.machines, job.home.instances, job.leaving)
   expect printout.old_placer == reader.verdict_on(job, proposal)
-  expect printout.footer == ""
-  expect printout.exit_code == if optimum.stranded == 0 { 0 } else { 1 }
+  expect printout.mentions_limit() == not found.is_best()
+  if limit is none { expect not printout.mentions_limit() }
+
+  is_old_valid = printout.old_placer.contains(", copying ")
   if printout.exit_code == 0 {
-    followed = check_plan(job, printout)
-    expect (followed.data_mb, followed.moves.size) == (optimum.data_mb, optimum.moves)
-  } else {
-    check_stranded(job, printout)
+    followed = check_plan(job, printout, found, proposal.moves)
+    if is_old_valid {
+      expect followed.data_mb
+        <= proposal.moves.sum(move => Int(job.home.instances[move.instance].data_mb))
+    }
+
+    if printout.mentions_limit() {
+      expect printout.footer == "The search reached its limit, so a cheaper plan may exist."
+    } else {
+      expect printout.footer == ""
+      expect (followed.data_mb, followed.moves.size) == (optimum.data_mb, optimum.moves)
+    }
+
+    return printout
+  }
+
+  check_stranded(job, printout)
+  expect printout.footer == "" and not is_old_valid
+  expect printout.exit_code == if found.is_impossible() { 1 } else { 4 }
+  if printout.exit_code == 4 {
     expect printout.heading
-      == "{job.home.machines[job.leaving].name} can't be emptied. Couldn't place:"
+      == "The search reached its limit, so a plan may still exist. Couldn't place:"
+
+    // Either of the other reasons would rule out a plan.
+    expect printout.rows.all(row => row[1].starts_with("the search stopped"))
+    return printout
+  }
+
+  expect optimum.stranded > 0
+  if printout.mentions_limit() {
+    expect printout.heading
+      == "{job.leaving_name()} can't be emptied. "
+        + "The search reached its limit, so this list may be too long. Couldn't place:"
+  } else {
+    expect printout.heading == "{job.leaving_name()} can't be emptied. Couldn't place:"
     expect printout.rows.size == optimum.stranded
   }
 
   printout
 }
 
-test "what's printed is true of any small home" (seed: u64) with scenarios {
-  with_tool(() => { _ = check_job(drawn.varied_job(seed)) })
+test "what's printed is true of any small home" (seed: u64, limit: Limit) with scenarios {
+  with_tool(() => {
+    _ = check_job(drawn.varied_job(seed))
+    _ = check_job(drawn.varied_job(seed), limit)
+  })
 }
 
 test "what's printed is true of homes that have each kind of answer" with scenarios {
@@ -225,5 +279,39 @@ test "what's printed is true of homes that have each kind of answer" with scenar
 
   for words in ["copying", "couldn't place", "which would need"] {
     expect printouts.count(one => one.old_placer.contains(words)) >= 10
+  }
+}
+
+// Returns each limit that gives the search other findings than the one below it, as far as the
+// first that settles the matter.
+fn turning_points(job: Job) -> List<Limit> {
+  puzzle = Puzzle(job.home, job.leaving)
+  var limits: List<Limit> = [1], limit = 1, last = search.find_moves(puzzle, 1)
+  while not last.is_best() and limit < 100 {
+    limit += 1
+    found = search.find_moves(puzzle, limit)
+    if found != last { limits.push(limit) }
+    last = found
+  }
+
+  limits
+}
+
+test "what's printed is true wherever the limit stops the search" with scenarios {
+  set_time_limit(120s)
+  var printouts = List<Printout>()
+  with_tool(
+    () => for seed in 0..400 {
+      job = drawn.varied_job(u64(seed))
+      for limit in turning_points(job) { printouts.push(check_job(job, limit)) }
+    }
+  )
+
+  for exit_code in [0, 1, 4] {
+    expect printouts.count(one => one.exit_code == exit_code and one.mentions_limit()) >= 10
+  }
+
+  for planner in ["the old placer's plan", "the search's plan"] {
+    expect printouts.count(one => one.heading.contains(planner) and one.mentions_limit()) >= 10
   }
 }

@@ -17,6 +17,8 @@ pub data Printout {
   footer: Text,
 }
 
+pub fn Printout.mentions_limit(self) -> Bool { "{@heading} {@footer}".contains("limit") }
+
 pub fn read(outcome: CommandResult) -> Printout {
   expect outcome.stderr == ""
   lines = outcome.stdout.lines()

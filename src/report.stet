@@ -69,16 +69,18 @@ fn no_plan(puzzle: Puzzle, found: Findings) -> Text {
     "The search reached its limit, so a plan may still exist."
   }
 
-  rows = found.stranded.map(index => stranded_row(puzzle, index))
+  rows = found.stranded.map(index => stranded_row(puzzle, index, found.is_best()))
   "{heading} Couldn't place:\n" + unicode.format_table(rows, [])
 }
 
-fn stranded_row(puzzle: Puzzle, index: Size) -> List<Text> {
+// A search that was cut short may have left a service that there's room for.
+fn stranded_row(puzzle: Puzzle, index: Size, is_settled: Bool) -> List<Text> {
   instance = puzzle.home.instances[index]
   reason = match puzzle.obstacle(index) {
     :no_device => "no other machine has {instance.devices.join(" and ")}"
     :too_few_machines => "each copy needs a machine of its own, and too few would be left"
-    :no_room => "couldn't make room for its {megabytes(instance.memory_mb)}"
+    :no_room if is_settled => "couldn't make room for its {megabytes(instance.memory_mb)}"
+    :no_room => "the search stopped before it found room for its {megabytes(instance.memory_mb)}"
   }
 
   [instance.service, reason]
