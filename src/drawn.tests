@@ -1,7 +1,8 @@
-// Draws homes of every shape that a file can describe, small enough for the model.
+// Draws homes of every shape that a file can describe, and writes their files.
 import json
 import random { Rng }
 import ./home { Home, Instance, Machine }
+import ./model
 
 pub data Job { home: Home, leaving: Size }
 
@@ -24,8 +25,9 @@ const service_names: List<Text> = [
   "attic",
 ]
 
-// Returns a home of one to five machines, of which any may be the one to empty. A service may have
-// several copies and need several devices. The machines that stay have about enough room.
+// Returns a home that's small enough for the model, with one to five machines, of which any may be
+// the one to empty. A service may have several copies and need several devices. The machines that
+// stay have about enough room.
 pub fn varied_job(seed: u64) -> Job {
   var rng = random.new(seed)
   count = Size([1, 2, 3, 3, 3, 3, 3, 3, 3, 3, 4, 4, 4, 4, 4, 5][rng.below(16)])
@@ -60,6 +62,41 @@ pub fn varied_job(seed: u64) -> Job {
   }
 
   Job { home: Home.new(machines, instances), leaving }
+}
+
+// A job that can be done, by a plan that copies `data_mb`.
+pub data Solvable { job: Job, data_mb: Int }
+
+// Returns a home of 10 to 30 services, which is too large for the model. It starts with the machine
+// empty and the others nearly full, and makes safe moves at random. Undoing those is a plan, since
+// a move occupies the same two machines in either direction.
+pub fn solvable_job(seed: u64) -> Solvable {
+  var rng = random.new(seed)
+  count = Size(3 + rng.below(2))
+  leaving = Size(rng.below(count))
+  var machines = draw_machines(edit rng, count), instances = List<Instance>()
+  for number in 0..10 + rng.below(21) {
+    host = Size((leaving + 1 + rng.below(count - 1)) % count)
+    copies = draw_service(edit rng, machines, "s{number}", u32(1 + rng.below(12)), host)
+    instances += copies.filter(one => one.host != leaving)
+  }
+
+  for instance in instances { machines[instance.host].memory_mb += instance.memory_mb }
+  machines[leaving].memory_mb = u32(10 + rng.below(60))
+  machines[rng.below(count)].memory_mb += u32(rng.below(2))
+
+  emptied = Home.new(machines, instances)
+  var hosts = instances.map(one => one.host), data_mb = 0
+  for _ in 0..10 + rng.below(150) {
+    index = rng.below(instances.size)
+    to = Size(rng.below(count))
+    if not model.can_arrive(emptied, hosts, instances[index], to) { continue }
+    hosts[index] = to
+    data_mb += instances[index].data_mb
+  }
+
+  for index, host in hosts { instances[index].host = host }
+  Solvable { job: Job { home: Home.new(machines, instances), leaving }, data_mb }
 }
 
 // They have no memory yet.

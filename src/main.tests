@@ -315,3 +315,24 @@ test "what's printed is true wherever the limit stops the search" with scenarios
     expect printouts.count(one => one.heading.contains(planner) and one.mentions_limit()) >= 10
   }
 }
+
+test "a larger home that's known to have a plan gets one, which copies no more" with scenarios {
+  set_time_limit(120s)
+  var long_plans = 0, detours = 0, cut_short = 0
+  with_tool(
+    () => for seed in 0..400 {
+      known = drawn.solvable_job(u64(seed))
+      printout = run_job(known.job, none)
+      expect printout.exit_code == 0
+      expect reader.follow(known.job, printout.rows).data_mb <= known.data_mb
+      if printout.mentions_limit() { cut_short += 1 }
+      if printout.rows.size >= 10 { long_plans += 1 }
+      if printout.rows.any(row => row.get(4) == "temporary") { detours += 1 }
+    }
+  )
+
+  expect long_plans >= 5 and detours >= 3
+
+  // One is so tight that the search reaches its limit before it can rule out a cheaper plan.
+  expect cut_short <= 1
+}

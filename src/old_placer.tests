@@ -111,3 +111,9 @@ test "it follows the rule in the notes on drawn homes" {
   expect with_two_copies_moved >= 20
   expect with_unplaced >= 100
 }
+
+test "it follows the rule in the notes on larger homes" (seed: u64) {
+  job = drawn.solvable_job(seed).job
+  expect OldPlacer.drain(job.home.machines, job.home.instances, job.leaving)
+    == by_the_notes(job.home.machines, job.home.instances, job.leaving)
+}
