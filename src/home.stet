@@ -21,13 +21,25 @@ pub type Layout = List<Size>
 
 // A home that keeps the rules before anything has moved.
 pub type Home { pub readonly machines: List<Machine>, pub readonly instances: List<Instance> }
-  claim every instance in @instances { instance.host < @machines.size }
-  claim every at, machine in @machines { memory_at_start(@instances, at) <= machine.memory_mb }
-  claim every i, one in @instances {
-    every j, other in @instances {
-      if i != j and one.service == other.service { one.host != other.host }
+  claim keeps_rules(@machines, @instances)
+
+// Every instance is on a real machine that has its devices, no machine is overfull, and no two
+// copies of a service are together.
+pub spec fn keeps_rules(machines: [Machine], instances: [Instance]) -> Bool {
+  (every instance in instances {
+    instance.host < machines.size and has_devices(machines[instance.host], instance.devices)
+  })
+    and (every at, machine in machines { memory_at_start(instances, at) <= machine.memory_mb })
+    and every i, one in instances {
+      every j, other in instances {
+        if i != j and one.service == other.service { one.host != other.host }
+      }
     }
-  }
+}
+
+pub spec fn has_devices(machine: Machine, devices: [Text]) -> Bool {
+  every device in devices { machine.devices.has(device) }
+}
 
 pub spec fn memory_at_start(instances: [Instance], machine: Int) -> Int {
   range_list(0, instances.size).sum(index => if instances[index].host == machine {
@@ -57,6 +69,7 @@ BadStart is Shown {
 }
 
 pub fn Home.new(machines: [Machine], instances: [Instance]) -> Home {
+  claim succeeds == keeps_rules(machines, instances)
   claim if succeeds {
     result.machines == machines and result.instances == instances
   }
