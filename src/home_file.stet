@@ -38,25 +38,39 @@ BadName is Shown {
 
 pub fn parse(source: [u8]) -> Home {
   // A misspelled "devices" would otherwise untie a service from its device.
-  file = json.decode_strict<HomeFile>(source)
-  if first_repeated(file.machines.map(entry => entry.name)) is some(name) {
+  json.decode_strict<HomeFile>(source).to_home()
+}
+
+fn HomeFile.to_home(self) -> Home {
+  claim succeeds
+    == (has_clear_names(self) and home.keeps_rules(listed_machines(self), listed_instances(self)))
+  claim if succeeds {
+    result.machines == listed_machines(self) and result.instances == listed_instances(self)
+  }
+
+  if first_repeated(@machines.map(entry => entry.name)) is some(name) {
     fail BadName.repeated_machine(name)
   }
 
-  if first_repeated(file.services.map(entry => entry.name)) is some(name) {
+  if first_repeated(@services.map(entry => entry.name)) is some(name) {
     fail BadName.repeated_service(name)
   }
 
-  machines = file.machines.map(entry => Machine {
+  machines = @machines.map(entry => Machine {
     name: entry.name,
     memory_mb: entry.memory_mb,
     devices: entry.devices,
   })
 
   var instances = List<Instance>()
-  for service in file.services {
-    for name in service.on {
-      host = machines.find_where(machine => machine.name == name)
+  for done, service in @services {
+    invariant instances == @services[..done].flat_map(entry => copies(self, entry))
+
+    spec earlier = instances
+    for placed, name in service.on {
+      invariant instances == earlier + copies(self, service)[..placed]
+
+      host = @machines.find_where(machine => machine.name == name)
         else fail BadName.unknown_machine(service.name, name)
       instances.push(Instance {
         service: service.name,
@@ -68,15 +82,60 @@ pub fn parse(source: [u8]) -> Home {
     }
   }
 
+  prove machines == listed_machines(self)
+  prove instances == listed_instances(self)
+  prove has_clear_names(self)
   Home.new(machines, instances)
 }
 
 fn first_repeated(names: [Name]) -> Text? {
+  claim (result is none) == every i, name in names {
+    every j in 0..i { names[j] != name }
+  }
+
   var seen = Set<Text>()
-  for name in names {
+  for at, name in names {
+    invariant every other: Name { seen.has(other) == names[..at].has(other) }
+
     if seen.has(name) { return name }
     seen.add(name)
   }
 
   none
+}
+
+// No two machines or services have the same name, and each name in an `on` is a machine's.
+spec fn has_clear_names(file: HomeFile) -> Bool {
+  (every i, one in file.machines {
+    every j in 0..i { file.machines[j].name != one.name }
+  })
+    and (every i, one in file.services {
+      every j in 0..i { file.services[j].name != one.name }
+    })
+    and every service in file.services {
+      every name in service.on { file.machines.any(machine => machine.name == name) }
+    }
+}
+
+spec fn listed_machines(file: HomeFile) -> [Machine] {
+  file.machines.map(entry => Machine {
+    name: entry.name,
+    memory_mb: entry.memory_mb,
+    devices: entry.devices,
+  })
+}
+
+spec fn listed_instances(file: HomeFile) -> [Instance] {
+  file.services.flat_map(service => copies(file, service))
+}
+
+// A service has a copy for each name in its `on`.
+spec fn copies(file: HomeFile, service: ServiceEntry) -> [Instance] {
+  service.on.map(name => Instance {
+    service: service.name,
+    memory_mb: service.memory_mb,
+    data_mb: service.data_mb,
+    devices: service.devices,
+    host: file.machines.find_where(machine => machine.name == name) else 0,
+  })
 }

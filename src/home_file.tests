@@ -1,3 +1,4 @@
+import ./drawn
 import ./samples { instance }
 
 const two_machines =
@@ -29,6 +30,13 @@ test "a service has an instance on each of its machines" {
 test "a service keeps its devices" {
   expect parse(file(dns(`"on": ["a"], "devices": ["gpu"]`))).instances
     == [instance("dns", 4, 0, device: "gpu")]
+}
+
+test "a home that keeps the rules is read back as it was written" (seed: u64) {
+  for written in [drawn.varied_job(seed).home, drawn.solvable_job(seed).job.home] {
+    read_home = parse(drawn.file(written))
+    expect read_home.machines == written.machines and read_home.instances == written.instances
+  }
 }
 
 test "a home that already breaks a rule is refused" {
