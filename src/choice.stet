@@ -23,6 +23,10 @@ pub fn choose(home: Home, leaving: Size, old_moves: [Move], searched_moves: [Mov
       })
   }
 
+  claim if result.search is :rejected(:left_behind(left)) {
+    safety.leaves_only(home, searched_moves, leaving, left)
+  }
+
   old_placer = judge(home, leaving, old_moves)
   search = judge(home, leaving, searched_moves)
   var winner: Winner? = none

@@ -108,3 +108,16 @@ pub fn Home.find_machine(self, name: Str) -> Size? {
 }
 
 pub fn Home.starting_layout(self) -> Layout { @instances.map(instance => instance.host) }
+
+// Returns the instances that are on this machine.
+pub fn residents(layout: [Size], machine: Size) -> List<Size> {
+  claim result.map(index => Int(index))
+    == range_list(0, layout.size).filter(index => layout[index] == machine)
+
+  var found = List<Size>()
+  for index, host in layout {
+    if host == machine { found.push(index) }
+  }
+
+  found
+}

@@ -36,8 +36,10 @@ fn plan(home: Home, leaving: Size, limit: Limit) -> (Text, Exit) {
   puzzle = Puzzle(home, leaving)
   found = search.find_moves(puzzle, limit)
   chosen = choice.choose(home, leaving, proposal.moves, found.moves)
-  if found.stranded.is_empty() and chosen.search is :rejected(_) {
-    panic("the search only makes safe moves")
+  stranded: List<Size> = match chosen.search {
+    :valid(_) => []
+    :rejected(:left_behind(left)) => left
+    :rejected(:bad_move(_, _, _)) => panic("the search only makes safe moves")
   }
 
   exit: Exit = if chosen.winner is not none {
@@ -48,7 +50,7 @@ fn plan(home: Home, leaving: Size, limit: Limit) -> (Text, Exit) {
     :gave_up
   }
 
-  (report.full(puzzle, proposal.unplaced, found, chosen), exit)
+  (report.full(puzzle, proposal.unplaced, stranded, found, chosen), exit)
 }
 
 fn complain(exit: Exit, message: Str) -> u8 {

@@ -1,5 +1,5 @@
 // The facts about a home that a search needs, worked out once.
-import ./home { Home, Instance }
+import ./home { Home, Instance, residents }
 import ./old_placer { OldPlacer }
 
 // Less data is better, and then fewer moves.
@@ -65,14 +65,7 @@ pub fn Puzzle.free_memory(self, layout: [Size]) -> List<Int> {
 }
 
 // Returns the instances that are on the machine that's leaving.
-pub fn Puzzle.stranded(self, layout: [Size]) -> List<Size> {
-  var found = List<Size>()
-  for index, host in layout {
-    if host == @leaving { found.push(index) }
-  }
-
-  found
-}
+pub fn Puzzle.stranded(self, layout: [Size]) -> List<Size> { residents(layout, @leaving) }
 
 // Why an instance might be stranded. The first two are certain, whatever else is moved.
 pub type Obstacle = no_device | too_few_machines | no_room

@@ -1,6 +1,6 @@
 // Replays a list of moves step by step. Neither planner is trusted: this is the only way to make
 // a Plan.
-import ./home { Home, Layout, Move }
+import ./home { Home, Layout, Move, residents }
 import ./safety
 
 pub type Plan {
@@ -16,13 +16,15 @@ pub type Plan {
 pub type Objection = impossible | missing_device(Text) | shared_machine | no_room(needed_mb: Int)
 
 // `step` counts from 0.
-pub type Rejection = bad_move(step: Size, move: Move, Objection) | left_behind(instance: Size)
+pub type Rejection = bad_move(step: Size, move: Move, Objection) | left_behind(List<Size>)
 
 pub fn replay(home: Home, leaving: Size, moves: [Move]) -> Plan {
   claim succeeds == safety.is_valid(home, moves, leaving)
   claim if succeeds {
     result.home == home and result.leaving == leaving and result.moves == moves
   }
+
+  claim if fails :left_behind(left) { safety.leaves_only(home, moves, leaving, left) }
 
   var layout = home.starting_layout(), data_mb = 0
   for step, move in moves {
@@ -38,8 +40,8 @@ pub fn replay(home: Home, leaving: Size, moves: [Move]) -> Plan {
     data_mb += home.instances[move.instance].data_mb
   }
 
-  if layout.find(leaving) is some(index) { fail Rejection.left_behind(index) }
   proof judge_end(home, moves, layout)
+  if layout.has(leaving) { fail Rejection.left_behind(residents(layout, leaving)) }
   Plan { home, leaving, moves, data_mb }
 }
 

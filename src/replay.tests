@@ -15,7 +15,13 @@ test "the same swap works with a temporary move, which is paid for" {
 
 test "a plan has to end with the machine empty" {
   expect replay(full_pair(), 0, []).data_mb == 0
-  expect replay(full_pair(), 0, [move(1, 2, 0)]) fails :left_behind(1)
+  expect replay(full_pair(), 0, [move(1, 2, 0)]) fails :left_behind([1])
+}
+
+test "every instance that's left on the machine is named" {
+  three =
+    Home.new(machines([4, 4]), [instance("x", 1, 0), instance("y", 1, 0), instance("z", 1, 0)])
+  expect replay(three, 0, [move(1, 0, 1)]) fails :left_behind([0, 2])
 }
 
 test "two copies can't share a machine, even for one step" {

@@ -7,12 +7,18 @@ import ./replay { Objection, Plan }
 import ./search { Findings }
 
 // Says how each planner did, and then gives the winning plan or the services that are stranded.
-// `unplaced` are the services that the old placer gave up on.
-pub fn full(puzzle: Puzzle, unplaced: [Text], found: Findings, choice: Choice) -> Text {
+// `unplaced` are the services that the old placer gave up on, and `stranded` are the instances that
+// the replay of the search's moves left behind.
+pub fn full(
+  puzzle: Puzzle,
+  unplaced: [Text],
+  stranded: [Size],
+  found: Findings,
+  choice: Choice,
+) -> Text {
   home = puzzle.home
-  stranded = found.stranded.map(index => home.instances[index].service)
   var text = "Old placer: {summary(home, choice.old_placer, unplaced)}\n"
-    + "Search:     {summary(home, choice.search, stranded)}\n\n"
+    + "Search:     {summary(home, choice.search, names(home, stranded))}\n\n"
 
   match choice.winner {
     some(winner) => {
@@ -21,7 +27,7 @@ pub fn full(puzzle: Puzzle, unplaced: [Text], found: Findings, choice: Choice) -
         text += "\nThe search reached its limit, so a cheaper plan may exist.\n"
       }
     }
-    none => text += no_plan(puzzle, found)
+    none => text += no_plan(puzzle, stranded, found)
   }
 
   text
@@ -59,7 +65,7 @@ fn steps(planner: Planner, plan: Plan) -> Text {
     + unicode.format_table(rows, [:right, :left, :left, :right])
 }
 
-fn no_plan(puzzle: Puzzle, found: Findings) -> Text {
+fn no_plan(puzzle: Puzzle, stranded: [Size], found: Findings) -> Text {
   leaving = puzzle.home.machines[puzzle.leaving].name
   heading = if found.is_best() {
     "{leaving} can't be emptied."
@@ -69,7 +75,7 @@ fn no_plan(puzzle: Puzzle, found: Findings) -> Text {
     "The search reached its limit, so a plan may still exist."
   }
 
-  rows = found.stranded.map(index => stranded_row(puzzle, index, found.is_best()))
+  rows = stranded.map(index => stranded_row(puzzle, index, found.is_best()))
   "{heading} Couldn't place:\n" + unicode.format_table(rows, [])
 }
 
@@ -92,8 +98,12 @@ fn summary(home: Home, verdict: Verdict, unplaced: [Text]) -> Text {
     :rejected(_) if not unplaced.is_empty() => "couldn't place {unplaced.join(", ")}"
     :rejected(:bad_move(step, move, objection)) =>
       "unsafe at step {step + 1}: {bad_move(home, move, objection)}"
-    :rejected(:left_behind(index)) => "leaves {home.instances[index].service} behind"
+    :rejected(:left_behind(left)) => "leaves {names(home, left).join(", ")} behind"
   }
+}
+
+fn names(home: Home, instances: [Size]) -> List<Text> {
+  instances.map(index => home.instances[index].service)
 }
 
 fn bad_move(home: Home, move: Move, objection: Objection) -> Text {

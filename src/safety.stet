@@ -74,8 +74,19 @@ pub spec fn empties(home: Home, moves: [Move], leaving: Int) -> Bool {
   }
 }
 
+pub spec fn is_safe(home: Home, moves: [Move]) -> Bool {
+  every step in 0..=moves.size { is_safe_step(home, moves, step) }
+}
+
 pub spec fn is_valid(home: Home, moves: [Move], leaving: Int) -> Bool {
-  empties(home, moves, leaving) and every step in 0..=moves.size { is_safe_step(home, moves, step) }
+  empties(home, moves, leaving) and is_safe(home, moves)
+}
+
+// The moves are safe, and leave these instances on the machine and no others. None is listed twice.
+pub spec fn leaves_only(home: Home, moves: [Move], leaving: Int, left: [Size]) -> Bool {
+  is_safe(home, moves)
+    and left.map(index => Int(index)) == range_list(0, home.instances.size)
+      .filter(index => host_after(home, moves, index) == leaving)
 }
 
 pub spec fn data_copied(home: Home, moves: [Move]) -> Int {
