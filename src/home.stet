@@ -103,6 +103,11 @@ pub fn Machine.missing_device(self, instance: Instance) -> Text? {
   instance.devices.first_where(device => not @devices.has(device))
 }
 
+// Returns the positions of the machines that have all of these devices.
+pub spec fn equipped(machines: [Machine], devices: [Text]) -> [Int] {
+  range_list(0, machines.size).filter(at => has_devices(machines[at], devices))
+}
+
 pub fn Home.find_machine(self, name: Str) -> Size? {
   @machines.find_where(machine => machine.name == name)
 }

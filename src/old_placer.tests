@@ -117,3 +117,13 @@ test "it follows the rule in the notes on larger homes" (seed: u64) {
   expect OldPlacer.drain(job.home.machines, job.home.instances, job.leaving)
     == by_the_notes(job.home.machines, job.home.instances, job.leaving)
 }
+
+test "a wrong answer from the filter isn't believed" {
+  var three = machines([8, 8, 8])
+  three[0].devices = ["gpu", "zigbee"]
+  three[1].devices = ["gpu"]
+  three[2].devices = ["zigbee", "gpu"]
+  expect is_filtered(three, ["gpu", "zigbee"], [0, 2])
+  wrong: List<List<Size>> = [[], [0], [0, 1, 2], [0, 2, 2], [0, 3]]
+  for hosts in wrong { expect not is_filtered(three, ["gpu", "zigbee"], hosts) }
+}

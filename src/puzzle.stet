@@ -1,5 +1,5 @@
 // The facts about a home that a search needs, worked out once.
-import ./home { Home, Instance, residents }
+import ./home { Home, Instance, equipped, residents }
 import ./old_placer { OldPlacer }
 
 // Less data is better, and then fewer moves.
@@ -35,13 +35,38 @@ pub fn Score.new(stranded: Int, effort: Effort) -> Score {
 pub data Piece { hosts: List<Size>, siblings: List<Size>, may_stay: Bool }
 
 // There's a piece for each of the home's instances.
-pub data Puzzle { home: Home, leaving: Size, pieces: List<Piece> }
+pub type Puzzle {
+  pub readonly home: Home,
+  pub readonly leaving: Size,
+  pub readonly pieces: List<Piece>,
+}
+  claim @pieces.size == @home.instances.size
+  claim every index, piece in @pieces { describes(piece, @home, index) }
+
+spec fn describes(piece: Piece, home: Home, index: Int) -> Bool {
+  home.instances.get(index) is some(instance)
+    and piece.hosts.map(host => Int(host)) == equipped(home.machines, instance.devices)
+    and piece.siblings.map(at => Int(at)) == other_copies(home, index, home.instances.size)
+}
+
+// Returns the positions of the same service's other instances, among the first `count`.
+spec fn other_copies(home: Home, index: Int, count: Int) -> [Int] {
+  range_list(0, count).filter(
+    at => at != index and home.instances.get(at)?.service == home.instances.get(index)?.service
+  )
+}
 
 pub fn Puzzle.new(home: Home, leaving: Size) -> Puzzle {
+  claim result.home == home and result.leaving == leaving
+
   var pieces = List<Piece>()
   for index, instance in home.instances {
+    invariant pieces.size == index and every done, piece in pieces { describes(piece, home, done) }
+
     var siblings = List<Size>(), may_stay = false
     for at, other in home.instances {
+      invariant siblings.map(sibling => Int(sibling)) == other_copies(home, index, at)
+
       if other.service != instance.service { continue }
       if at != index { siblings.push(at) }
       if other.host == leaving { may_stay = true }
