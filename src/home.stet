@@ -22,6 +22,7 @@ pub type Layout = List<Size>
 // A home that keeps the rules before anything has moved.
 pub type Home { pub readonly machines: List<Machine>, pub readonly instances: List<Instance> }
   claim keeps_rules(@machines, @instances)
+  claim copies_are_alike(@instances)
 
 // Every instance is on a real machine that has its devices, no machine is overfull, and no two
 // copies of a service are together.
@@ -35,6 +36,19 @@ pub spec fn keeps_rules(machines: [Machine], instances: [Instance]) -> Bool {
         if i != j and one.service == other.service { one.host != other.host }
       }
     }
+}
+
+// The planners let one copy of a service stand for the others.
+pub spec fn copies_are_alike(instances: [Instance]) -> Bool {
+  every one in instances {
+    every other in instances {
+      if one.service == other.service {
+        one.memory_mb == other.memory_mb
+          and one.data_mb == other.data_mb
+          and one.devices == other.devices
+      }
+    }
+  }
 }
 
 pub spec fn has_devices(machine: Machine, devices: [Text]) -> Bool {
@@ -69,6 +83,7 @@ BadStart is Shown {
 }
 
 pub fn Home.new(machines: [Machine], instances: [Instance]) -> Home {
+  proved require copies_are_alike(instances)
   claim succeeds == keeps_rules(machines, instances)
   claim if succeeds {
     result.machines == machines and result.instances == instances

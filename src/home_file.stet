@@ -65,10 +65,12 @@ fn HomeFile.to_home(self) -> Home {
   var instances = List<Instance>()
   for done, service in @services {
     invariant instances == @services[..done].flat_map(entry => copies(self, entry))
+    invariant every one in instances { @services.any(entry => is_copy_of(one, entry)) }
 
     spec earlier = instances
     for placed, name in service.on {
       invariant instances == earlier + copies(self, service)[..placed]
+      invariant every one in instances { @services.any(entry => is_copy_of(one, entry)) }
 
       host = @machines.find_where(machine => machine.name == name)
         else fail BadName.unknown_machine(service.name, name)
@@ -138,4 +140,11 @@ spec fn copies(file: HomeFile, service: ServiceEntry) -> [Instance] {
     devices: service.devices,
     host: file.machines.find_where(machine => machine.name == name) else 0,
   })
+}
+
+spec fn is_copy_of(instance: Instance, service: ServiceEntry) -> Bool {
+  instance.service == service.name
+    and instance.memory_mb == service.memory_mb
+    and instance.data_mb == service.data_mb
+    and instance.devices == service.devices
 }
