@@ -120,6 +120,12 @@ pub fn Machine.missing_device(self, instance: Instance) -> Text? {
 
 // Returns the positions of the machines that have all of these devices.
 pub spec fn equipped(machines: [Machine], devices: [Text]) -> [Int] {
+  claim every at, machine in machines {
+    if has_devices(machine, devices) { result.has(at) }
+  } by {
+    prove range_list(0, machines.size)[at] == at
+  }
+
   range_list(0, machines.size).filter(at => has_devices(machines[at], devices))
 }
 

@@ -1,6 +1,9 @@
 // The facts about a home that a search needs, worked out once.
-import ./home { Home, Instance, equipped, residents }
+part proofs/puzzle
+
+import ./home { Home, Instance, Move, equipped, has_devices, residents }
 import ./old_placer { OldPlacer }
+import ./safety
 
 // Less data is better, and then fewer moves.
 pub data Effort { data_mb: Int = 0, moves: Int = 0 }
@@ -96,8 +99,37 @@ pub fn Puzzle.stranded(self, layout: [Size]) -> List<Size> { residents(layout, @
 pub type Obstacle = no_device | too_few_machines | no_room
 
 pub fn Puzzle.obstacle(self, index: Size) -> Obstacle {
+  require index < @home.instances.size
+  spec devices = @home.instances[index].devices
+  claim (result is :no_device)
+    == (not devices.is_empty() and every at, machine in @home.machines {
+      at == @leaving or not has_devices(machine, devices)
+    })
+
+  claim (result is :no_room) == has_enough_machines(@home, @leaving, index)
+  claim if result is not :no_room {
+    every moves: [Move] { not safety.is_valid(@home, moves, @leaving) }
+  } by {
+    prove every moves: [Move] {
+      if safety.is_valid(@home, moves, @leaving) { has_enough_machines(@home, @leaving, index) }
+    } by {
+      plan_needs_enough_machines(@home, @leaving, index, moves)
+    }
+  }
+
   piece = @pieces[index]
   others = piece.hosts.count(host => host != @leaving)
   if others == 0 and not @home.instances[index].devices.is_empty() { return :no_device }
   if others <= piece.siblings.size { :too_few_machines } else { :no_room }
+}
+
+// The machines that stay and have the instance's devices.
+spec fn destinations(home: Home, leaving: Int, index: Int) -> [Int] {
+  instance = home.instances.get(index) else return []
+  equipped(home.machines, instance.devices).filter(at => at != leaving)
+}
+
+// There's a destination for the instance, and one for each other copy.
+spec fn has_enough_machines(home: Home, leaving: Int, index: Int) -> Bool {
+  destinations(home, leaving, index).size >= 1 + other_copies(home, index, home.instances.size).size
 }

@@ -1,0 +1,69 @@
+// Why there's no plan if a service has more copies than there are machines for it.
+part of puzzle
+
+// Each copy ends on a different one of the destinations.
+proof fn plan_needs_enough_machines(home: Home, leaving: Size, index: Size, moves: [Move]) {
+  require index < home.instances.size, safety.is_valid(home, moves, leaving)
+  claim has_enough_machines(home, leaving, index)
+
+  all = other_copies(home, index, home.instances.size) + [Int(index)]
+  prove every at in all { is_copy(home, index, at) }
+  prove every at in all {
+    destinations(home, leaving, index).has(safety.host_after(home, moves, at))
+  } by {
+    ends_on_a_destination(home, leaving, index, moves, at)
+  }
+
+  prove all.all_distinct(at => at)
+  prove every i, one in all {
+    every j, other in all {
+      if i != j {
+        safety.host_after(home, moves, one) != safety.host_after(home, moves, other)
+      }
+    }
+  } by {
+    end_apart(home, leaving, moves, index, one, other)
+  }
+
+  pigeonhole(all, at => safety.host_after(home, moves, at), destinations(home, leaving, index))
+}
+
+spec fn is_copy(home: Home, index: Size, at: Int) -> Bool {
+  index < home.instances.size
+    and 0 <= at < home.instances.size
+    and home.instances[at].service == home.instances[index].service
+}
+
+proof fn end_apart(home: Home, leaving: Size, moves: [Move], index: Size, one: Int, other: Int) {
+  require safety.is_valid(home, moves, leaving)
+  require is_copy(home, index, one), is_copy(home, index, other), one != other
+  claim safety.host_after(home, moves, one) != safety.host_after(home, moves, other)
+
+  prove safety.is_safe_step(home, moves, moves.size)
+
+  host = safety.host_after(home, moves, one)
+  prove 0 <= host < home.machines.size
+  prove safety.occupies(home, moves, moves.size, one, host)
+  prove not safety.occupies(home, moves, moves.size, other, host)
+}
+
+proof fn ends_on_a_destination(home: Home, leaving: Size, index: Size, moves: [Move], at: Int) {
+  require safety.is_valid(home, moves, leaving), is_copy(home, index, at)
+  claim destinations(home, leaving, index).has(safety.host_after(home, moves, at))
+
+  prove every step, move in moves { safety.respects_devices(home, move) } by {
+    prove safety.is_safe_step(home, moves, step)
+  }
+
+  ends_with_its_devices(home, moves, at)
+  prove home.instances[at].devices == home.instances[index].devices
+  prove equipped(home.machines, home.instances[index].devices)
+    .has(safety.host_after(home, moves, at))
+}
+
+proof fn ends_with_its_devices(home: Home, moves: [Move], index: Int) {
+  require 0 <= index < home.instances.size
+  require every move in moves { safety.respects_devices(home, move) }
+  claim home.machines.get(safety.host_after(home, moves, index)) is some(machine)
+    and has_devices(machine, home.instances[index].devices)
+}
