@@ -38,15 +38,25 @@ table title(planner: Planner) -> Str {
   :search     => "the search"
 }
 
-// Lists the moves in order, and marks each one whose service will move again.
 fn steps(planner: Planner, plan: Plan) -> Text {
   leaving = plan.home.machines[plan.leaving].name
   if plan.moves.is_empty() {
     return "Nothing runs on {leaving}. It can be unplugged now.\n"
   }
 
+  "To empty {leaving}, follow {title(planner)}'s plan, one move at a time:\n"
+    + unicode.format_table(step_rows(plan), [:right, :left, :left, :right])
+}
+
+// Lists the moves in order, and marks each one whose service will move again.
+fn step_rows(plan: Plan) -> List<List<Text>> {
+  claim result.size == plan.moves.size
+  claim every step, row in result { shows_step(row, plan, step) }
+
   var rows = List<List<Text>>()
   for step, move in plan.moves {
+    invariant rows.size == step and every done, row in rows { shows_step(row, plan, done) }
+
     instance = plan.home.instances[move.instance]
     var row: List<Text> = [
       "{step + 1}.",
@@ -61,8 +71,19 @@ fn steps(planner: Planner, plan: Plan) -> Text {
     rows.push(row)
   }
 
-  "To empty {leaving}, follow {title(planner)}'s plan, one move at a time:\n"
-    + unicode.format_table(rows, [:right, :left, :left, :right])
+  rows
+}
+
+// The row has the step's number, and the names of its service and its two machines.
+spec fn shows_step(row: [Text], plan: Plan, step: Int) -> Bool {
+  plan.moves.get(step) is some(move)
+    and plan.home.instances.get(move.instance) is some(instance)
+    and plan.home.machines.get(move.from) is some(source)
+    and plan.home.machines.get(move.to) is some(destination)
+    and row.size >= 3
+    and row[0].bytes == signed_decimal(step + 1) + ".".bytes
+    and row[1] == instance.service
+    and row[2].bytes == source.name.bytes + " -> ".bytes + destination.name.bytes
 }
 
 fn no_plan(puzzle: Puzzle, stranded: [Size], found: Findings) -> Text {
