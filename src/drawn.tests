@@ -27,7 +27,7 @@ const service_names: List<Text> = [
 
 // Returns a home that's small enough for the model, with one to five machines, of which any may be
 // the one to empty. A service may have several copies and need several devices. The machines that
-// stay have about enough room.
+// stay mostly have about enough room, and now and then half of that.
 pub fn varied_job(seed: u64) -> Job {
   var rng = random.new(seed)
   count = Size([1, 2, 3, 3, 3, 3, 3, 3, 3, 3, 4, 4, 4, 4, 4, 5][rng.below(16)])
@@ -41,10 +41,11 @@ pub fn varied_job(seed: u64) -> Job {
     if instances.size + copies.size <= most { instances += copies }
   }
 
+  is_short = rng.below(8) == 0
   for instance in instances {
     machines[instance.host].memory_mb += instance.memory_mb
     if instance.host == leaving and count > 1 {
-      for _ in 0..instance.memory_mb {
+      for _ in 0..if is_short { instance.memory_mb / 2 } else { instance.memory_mb } {
         machines[(leaving + 1 + rng.below(count - 1)) % count].memory_mb += 1
       }
     }

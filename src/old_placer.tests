@@ -48,6 +48,13 @@ test "two copies that both move go to the emptiest machines, in the order that t
     == [move(1, 1, 3), move(2, 0, 2), move(0, 4, 3)]
 }
 
+test "the largest amounts reach Go unchanged" {
+  most = u32.max_value()
+  instances = [instance("small", 1, 0), instance("huge", most, 0)]
+  expect OldPlacer.drain(machines([most, most - 1, most]), instances, 0).moves
+    == [move(1, 0, 2), move(0, 0, 1)]
+}
+
 // Go's unstable sort only reorders ties in a list of more than twelve.
 test "ties go to whatever is listed first, even in long lists" {
   many =
@@ -97,7 +104,7 @@ fn by_the_notes(all: [Machine], instances: [Instance], leaving: Size) -> Proposa
 
 test "it follows the rule in the notes on drawn homes" {
   var with_two_copies_moved = 0, with_unplaced = 0
-  for seed in 0..3000 {
+  for seed in 0..6000 {
     job = drawn.varied_job(u64(seed))
     instances = job.home.instances
     proposal = OldPlacer.drain(job.home.machines, instances, job.leaving)

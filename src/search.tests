@@ -62,6 +62,46 @@ fn compare_with_model(start: Home, leaving: Size = 0) -> Findings {
   found
 }
 
+// Few drawn homes are like the next three.
+
+test "if memory is short, the one large service is listed and not the small ones too" {
+  start =
+    Home.new(machines([14, 2]), [instance("x", 1, 0), instance("y", 1, 0), instance("z", 5, 0)])
+  expect compare_with_model(start).stranded == [2]
+}
+
+test "a service from another machine isn't listed, even if that would shorten the list" {
+  // With photos left on a, both dns and mail could go to c.
+  var four = machines([19, 10, 16, 11])
+  four[1].devices = ["disks"]
+  four[2].devices = ["disks"]
+  start = Home.new(four, [
+    instance("dns", 3, 0),
+    instance("dns", 3, 2),
+    instance("dns", 3, 3),
+    instance("mail", 4, 0),
+    instance("mail", 4, 3),
+    instance("backup", 8, 1, device: "disks"),
+    instance("photos", 12, 2),
+  ])
+
+  expect compare_with_model(start).stranded == [0, 3]
+}
+
+test "services with no data aren't moved more often than they have to be" {
+  start = Home.new(machines([16, 27, 12]), [
+    instance("t", 6, 0, 0),
+    instance("u", 5, 1, 49),
+    instance("v", 4, 2, 0),
+    instance("w", 4, 0, 0),
+    instance("x", 11, 1, 12),
+    instance("y", 4, 0, 0),
+    instance("z", 9, 1, 80),
+  ])
+
+  expect compare_with_model(start, 2).stranded.is_empty()
+}
+
 test "it agrees with the model on any small home" (seed: u64) {
   _ = compare_with_model(model.tight_home(seed))
   job = drawn.varied_job(seed)
