@@ -64,8 +64,6 @@ pub fn Puzzle.new(home: Home, leaving: Size) -> Puzzle {
 
   var pieces = List<Piece>()
   for index, instance in home.instances {
-    invariant pieces.size == index and every done, piece in pieces { describes(piece, home, done) }
-
     var siblings = List<Size>(), may_stay = false
     for at, other in home.instances {
       invariant siblings.map(sibling => Int(sibling)) == other_copies(home, index, at)

@@ -7,7 +7,6 @@ proof fn plan_needs_enough_machines(home: Home, leaving: Size, index: Size, move
   claim has_enough_machines(home, leaving, index)
 
   all = other_copies(home, index, home.instances.size) + [Int(index)]
-  prove every at in all { is_copy(home, index, at) }
   prove every at in all {
     destinations(home, leaving, index).has(safety.host_after(home, moves, at))
   } by {
@@ -39,24 +38,15 @@ proof fn end_apart(home: Home, leaving: Size, moves: [Move], index: Size, one: I
   require is_copy(home, index, one), is_copy(home, index, other), one != other
   claim safety.host_after(home, moves, one) != safety.host_after(home, moves, other)
 
-  prove safety.is_safe_step(home, moves, moves.size)
-
   host = safety.host_after(home, moves, one)
-  prove 0 <= host < home.machines.size
   prove safety.occupies(home, moves, moves.size, one, host)
-  prove not safety.occupies(home, moves, moves.size, other, host)
 }
 
 proof fn ends_on_a_destination(home: Home, leaving: Size, index: Size, moves: [Move], at: Int) {
   require safety.is_valid(home, moves, leaving), is_copy(home, index, at)
   claim destinations(home, leaving, index).has(safety.host_after(home, moves, at))
 
-  prove every step, move in moves { safety.respects_devices(home, move) } by {
-    prove safety.is_safe_step(home, moves, step)
-  }
-
   ends_with_its_devices(home, moves, at)
-  prove home.instances[at].devices == home.instances[index].devices
   prove equipped(home.machines, home.instances[index].devices)
     .has(safety.host_after(home, moves, at))
 }
