@@ -70,11 +70,10 @@ test "if memory is short, the one large service is listed and not the small ones
   expect compare_with_model(start).stranded == [2]
 }
 
-test "a service from another machine isn't listed, even if that would shorten the list" {
-  // With photos left on a, both dns and mail could go to c.
+test "a service from another machine isn't listed, though it could be the one left" {
+  // Either photos or a copy of dns could be the only one left on a.
   var four = machines([19, 10, 16, 11])
-  four[1].devices = ["disks"]
-  four[2].devices = ["disks"]
+  for at in 1..4 { four[at].devices = ["disks"] }
   start = Home.new(four, [
     instance("dns", 3, 0),
     instance("dns", 3, 2),
@@ -85,7 +84,7 @@ test "a service from another machine isn't listed, even if that would shorten th
     instance("photos", 12, 2),
   ])
 
-  expect compare_with_model(start).stranded == [0, 3]
+  expect compare_with_model(start).stranded.map(index => start.instances[index].service) == ["dns"]
 }
 
 test "services with no data aren't moved more often than they have to be" {
