@@ -117,6 +117,12 @@ pub fn Puzzle.obstacle(self, index: Size) -> Obstacle {
 
   piece = @pieces[index]
   others = piece.hosts.count(host => host != @leaving)
+
+  // This step makes the proof of the first claim quicker.
+  prove if others == 0 {
+    every host in equipped(@home.machines, devices) { host == @leaving }
+  }
+
   if others == 0 and not @home.instances[index].devices.is_empty() { return :no_device }
   if others <= piece.siblings.size { :too_few_machines } else { :no_room }
 }
