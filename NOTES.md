@@ -8,6 +8,9 @@
 - **May moves overlap?** Here they don't. Each one finishes before the next begins.
 - **How long may the search take?** The problem is exponential, so the search has a limit, which
   `--limit` raises. If that left anything unsettled, the output says so.
+- **Should names that look alike be refused?** Names are compared exactly, so `desk` with a space
+  after it is another machine than `desk`, though the printed steps wouldn't show the difference.
+  Both are accepted, since such a home breaks no rule.
 
 ## Rules that must always hold
 1. No machine exceeds its memory at any step, counting a service in transit on both machines.
@@ -16,11 +19,14 @@
 4. After a printed plan, the machine is empty, and every service is still running somewhere.
 5. Of the two plans, the one that's printed is valid, and no valid one copies less data.
 6. I'm never told that there's no plan when there is one.
+7. The printed steps are the chosen plan's, with its services and machines, in its order.
+8. If no plan is printed, the listed services could be the only ones left, and each reason is true.
+9. A well-formed home that keeps rules 1 to 3 at the start is accepted.
 
 ## Other rules
 - A home may have any number of machines, and not only three.
-- A service's memory and data are the same for each of its copies. Any number of services can share
-  a device, and a machine that lists a device's name counts as having it.
+- A service's memory, data and devices are the same for each of its copies. Any number of services
+  can share a device, and a machine that lists a device's name counts as having it.
 - A home that already breaks a rule, or has a field that isn't known, is refused.
 - Amounts are whole megabytes, from 0 to 4,294,967,295.
 - If both plans copy the same data, the one with fewer moves wins, and after that the search's.

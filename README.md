@@ -45,19 +45,50 @@ one, the search may reach its limit after a few seconds and about 500 MB, and th
 let it go on, raise `--limit` from its default of 2000000. Its memory grows in proportion.
 
 ## What's proved
-Neither planner is trusted. Their moves are checked by the replay on every run, and it's proved that
-the replay accepts a list of moves exactly when all of these hold (src/safety.stet):
+**Plans.** Neither planner is trusted. Their moves are checked by the replay on every run, and it's
+proved that the replay accepts a list of moves exactly when all of these hold (src/safety.stet):
 - No machine exceeds its memory at any step, counting a service in transit on both machines.
 - Two copies of one service never share a machine, even during a move.
 - A service is never moved to a machine that lacks one of its devices.
 - Each move takes a service from where it is to another machine, and at the end every service is on
   a machine other than the one being emptied.
 
-It's also proved that a plan is chosen whenever either planner's is valid, that the chosen one is
-valid, and that neither planner had a valid plan that copies less data.
+A plan is chosen whenever either planner's is valid, the chosen one is valid, and neither planner
+had a valid plan that copies less data. The table of a plan has a row for each move, in order, with
+that move's number, service and two machines. The proof stops at those cells, before they're laid
+out and printed.
+
+**No plan.** The services that the replay finds left behind are exactly those that the search's
+moves leave on the machine, and those moves are safe. So they could be the only ones left.
+
+The reason that no other machine has a service's devices is chosen exactly when it needs some and
+that's so. Otherwise the reason that too few machines would be left is chosen exactly when it has
+more copies than there are other machines with its devices. Either one rules out every plan. These
+proofs stop before the list and its reasons are put into words.
+
+**Homes.** Once its JSON has been decoded, a file is accepted exactly when no two machines or
+services share a name, each `on` names listed machines, and the services start within memory, apart
+from their copies and with their devices. The home then has the file's machines and services,
+unchanged.
+
+## What's checked on every run
+The program panics, and prints no answer, if either of these fails.
+- The Go filter returns exactly the machines that have a service's devices.
+- The search's moves are safe, even when they don't empty the machine.
 
 ## What's only tested
-- That the search finds a plan whenever there is one, that no plan copies less, and that it lists as
-  few services as it can, unless it says that it reached its limit. It's compared with an exhaustive
-  planner on about 1,500 small homes, and run on a few of up to 1,000 services with known answers.
-- The Go placer, reading the file, passing the home and the plans between these parts, and printing.
+- **That you're never told there's no plan when there is one,** unless one of the two reasons above
+  is given. Also that no plan copies less, and that the listed services are as few as can be and
+  began on the machine, unless the search says that it reached its limit. It's compared with an
+  exhaustive planner on about 3,000 homes of up to seven copies in all. Half of them empty any of up
+  to five machines, and may have services with several devices. It's also run on 400 homes of 10 to
+  30 services that are built to have a plan, and a few of up to 1,000 with known answers.
+- **The whole command, from the file to what's printed.** On 600 small drawn homes, and those 400,
+  the printed steps are read back by name and followed. On the small ones, both summaries, the
+  listed services and every reason are checked too, including that room couldn't be made.
+- **The exit codes, and the sentences about the limit.** On 400 small homes, the command is run at
+  each limit up to 100 that changes what the search finds, and has to say only what's true.
+- **The old placer, and the translation to and from Go.** Its moves are compared with the rule in
+  NOTES.md on 6,000 drawn homes.
+- **Decoding the JSON,** including which names and amounts it allows, and the wording of refusals.
+- That a tie in data goes to the plan with fewer moves.
