@@ -173,3 +173,21 @@ test "thirty small services don't hide a detour" {
   found = empty_first(Home.new(three, instances))
   expect found.score == Score(0, Effort { data_mb: 4 * 5000 + 10, moves: 4 + 10 })
 }
+
+test "larger services don't take the room that small ones with two copies need" {
+  // Each pair has to end on b and c, and those would have 2,393 MB to spare.
+  var instances: List<Instance> = [instance("wiki", 9000, 1), instance("photos", 4000, 2)]
+  for number in 0..10 {
+    instances.push(instance("app{number}", u32(500 + number * number), 0))
+  }
+
+  for number in 0..30 {
+    for host in [0, 2] {
+      instances.push(instance("pair{number}", u32(100 + 7 * number), host))
+    }
+  }
+
+  found = empty_first(Home.new(machines([16_384, 16_384, 16_384]), instances))
+  expect found.score == Score(0, Effort { data_mb: 40, moves: 40 })
+  expect found.is_best()
+}
