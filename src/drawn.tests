@@ -86,18 +86,51 @@ pub fn solvable_job(seed: u64) -> Solvable {
   machines[leaving].memory_mb = u32(10 + rng.below(60))
   machines[rng.below(count)].memory_mb += u32(rng.below(2))
 
-  emptied = Home.new(machines, instances)
+  scramble(edit rng, Job { home: Home.new(machines, instances), leaving }, 10 + rng.below(150))
+}
+
+// Returns a home like a real one: three machines, and 40 to 80 services of 32 MB to 4 GB, measured
+// to the megabyte. Up to half have two copies. Each machine that stays will have up to 2 GB to
+// spare.
+pub fn household_job(seed: u64) -> Solvable {
+  var rng = random.new(seed)
+  leaving = Size(rng.below(3))
+  staying = [Size((leaving + 1) % 3), Size((leaving + 2) % 3)]
+  var machines = draw_machines(edit rng, 3), instances = List<Instance>()
+  pairs_in_ten = rng.below(6)
+  for number in 0..40 + rng.below(41) {
+    least_mb = 32 << rng.below(7)
+    memory_mb = u32(least_mb + rng.below(least_mb))
+    host = staying[rng.below(2)]
+    first = draw_service(edit rng, machines, "s{number}", memory_mb, host)[0]
+    if rng.below(10) < pairs_in_ten {
+      for at in staying { instances.push(Instance { ..first, devices: [], host: at }) }
+    } else {
+      instances.push(Instance { ..first, host })
+    }
+  }
+
+  for instance in instances { machines[instance.host].memory_mb += instance.memory_mb }
+  for at in staying { machines[at].memory_mb += u32(rng.below(2048)) }
+  machines[leaving].memory_mb = machines[staying[0]].memory_mb
+  scramble(edit rng, Job { home: Home.new(machines, instances), leaving }, 500)
+}
+
+// Tries this many moves at random, in a home whose machine is empty already, and makes the safe
+// ones.
+fn scramble(edit rng: Rng, done: Job, tries: Int) -> Solvable {
+  var instances = copy done.home.instances
   var hosts = instances.map(one => one.host), data_mb = 0
-  for _ in 0..10 + rng.below(150) {
+  for _ in 0..tries {
     index = rng.below(instances.size)
-    to = Size(rng.below(count))
-    if not model.can_arrive(emptied, hosts, instances[index], to) { continue }
+    to = Size(rng.below(done.home.machines.size))
+    if not model.can_arrive(done.home, hosts, instances[index], to) { continue }
     hosts[index] = to
     data_mb += instances[index].data_mb
   }
 
   for index, host in hosts { instances[index].host = host }
-  Solvable { job: Job { home: Home.new(machines, instances), leaving }, data_mb }
+  Solvable { job: Job { ..done, home: Home.new(done.home.machines, instances) }, data_mb }
 }
 
 // They have no memory yet.

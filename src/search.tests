@@ -191,3 +191,13 @@ test "larger services don't take the room that small ones with two copies need" 
   expect found.score == Score(0, Effort { data_mb: 40, moves: 40 })
   expect found.is_best()
 }
+
+test "a household of three machines that has a plan gets one, and the matter is settled" {
+  set_time_limit(120s)
+  for seed in 0..200 {
+    known = drawn.household_job(u64(seed))
+    found = find_moves(Puzzle(known.job.home, known.job.leaving), plenty)
+    expect replay.replay(known.job.home, known.job.leaving, found.moves).data_mb <= known.data_mb
+    expect found.is_best()
+  }
+}
