@@ -86,7 +86,7 @@ The program panics, and prints no answer, if either of these fails.
 - **The whole command, from the file to what's printed.** On 600 small drawn homes, and those 400,
   the printed steps are read back by name and followed. On the small ones, both summaries, the
   listed services and every reason are checked too, including that room couldn't be made.
-- **The exit codes, and the sentences about the limit.** On 400 small homes, the command is run at
+- **The exit codes, and the sentences about the limit.** On 600 small homes, the command is run at
   each limit up to 100 that changes what the search finds, and has to say only what's true.
 - **The old placer, and the translation to and from Go.** Its moves are compared with the rule in
   NOTES.md on 6,000 drawn homes.

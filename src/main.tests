@@ -301,7 +301,7 @@ test "what's printed is true wherever the limit stops the search" with scenarios
   set_time_limit(120s)
   var printouts = List<Printout>()
   with_tool(
-    () => for seed in 0..400 {
+    () => for seed in 0..600 {
       job = drawn.varied_job(u64(seed))
       for limit in turning_points(job) { printouts.push(check_job(job, limit)) }
     }

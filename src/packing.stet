@@ -1,7 +1,7 @@
 // Finds the best layout to end on, without asking whether safe moves can reach it. No plan can beat
 // that layout's score, so it tells the search both where to head and when to stop.
 //
-// This is a branch and bound that gives each instance a machine in turn, largest first.
+// This is a branch and bound that gives each instance a machine in turn, hardest to place first.
 import ./home { Layout }
 import ./puzzle { Effort, Puzzle, Score }
 
@@ -59,9 +59,11 @@ fn movable_items(puzzle: Puzzle) -> List<Item> {
     items.push(Item { index, choices })
   }
 
-  // The name keeps a service's copies together, which `is_repeat` relies on.
+  // Services with no choice go first, however small, or the rest would take the room that they
+  // need. The name keeps a service's copies together, which `is_repeat` relies on.
   items.sort_by(
     item => (
+      has_choice(puzzle, item.index),
       puzzle.pieces[item.index].hosts.size,
       -Int(instances[item.index].memory_mb),
       instances[item.index].service[..],
@@ -81,6 +83,12 @@ fn movable_items(puzzle: Puzzle) -> List<Item> {
   }
 
   items
+}
+
+// Returns true if the service has fewer copies than there will be machines that can run it.
+fn has_choice(puzzle: Puzzle, index: Size) -> Bool {
+  piece = puzzle.pieces[index]
+  piece.siblings.size + 1 < piece.hosts.count(host => host != puzzle.leaving)
 }
 
 // Tries each way to place the items. `score` is for the instances that are placed already.

@@ -72,16 +72,16 @@ test "if memory is short, the one large service is listed and not the small ones
 
 test "a service from another machine isn't listed, though it could be the one left" {
   // Either photos or a copy of dns could be the only one left on a.
-  var four = machines([19, 10, 16, 11])
-  for at in 1..4 { four[at].devices = ["disks"] }
+  var four = machines([21, 8, 17, 10])
+  for at in 1..3 { four[at].devices = ["disks"] }
   start = Home.new(four, [
     instance("dns", 3, 0),
     instance("dns", 3, 2),
     instance("dns", 3, 3),
-    instance("mail", 4, 0),
-    instance("mail", 4, 3),
+    instance("mail", 5, 0),
+    instance("mail", 5, 3),
     instance("backup", 8, 1, device: "disks"),
-    instance("photos", 12, 2),
+    instance("photos", 10, 2),
   ])
 
   expect compare_with_model(start).stranded.map(index => start.instances[index].service) == ["dns"]
