@@ -201,3 +201,15 @@ test "a household of three machines that has a plan gets one, and the matter is 
     expect found.is_best()
   }
 }
+
+test "a home that's gigabytes short of memory is known to have no plan" {
+  // The other four machines have 10,800 MB free between them, and a's services need 13,487 MB.
+  var five = machines([0, 2700, 2700, 2700, 2700]), instances = List<Instance>()
+  for number in 0..150 {
+    one = instance("s{number}", u32(100 + number * number % 997), number % 5)
+    five[one.host].memory_mb += one.memory_mb
+    instances.push(one)
+  }
+
+  expect empty_first(Home.new(five, instances)).is_impossible()
+}
