@@ -243,6 +243,9 @@ fn check_job(job: Job, limit: Limit? = none) -> Printout {
 
     // Either of the other reasons would rule out a plan.
     expect printout.rows.all(row => row[1].starts_with("the search stopped"))
+
+    // So would too little memory in all.
+    expect model.has_enough_memory(job.home, job.leaving)
     return printout
   }
 

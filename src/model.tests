@@ -73,6 +73,12 @@ pub fn memory_used(home: Home, hosts: [Size], machine: Size) -> Int {
   used
 }
 
+// Returns true if the machines that stay have as much memory between them as all the services need.
+pub fn has_enough_memory(home: Home, leaving: Size) -> Bool {
+  home.instances.sum(instance => Int(instance.memory_mb))
+    <= home.machines.sum(machine => Int(machine.memory_mb)) - home.machines[leaving].memory_mb
+}
+
 pub fn can_arrive(home: Home, hosts: [Size], instance: Instance, to: Size) -> Bool {
   memory_used(home, hosts, to) + instance.memory_mb <= home.machines[to].memory_mb
     and not services_on(home, hosts, to).has(instance.service)
