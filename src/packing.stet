@@ -18,21 +18,34 @@ type Packer {
   spare: List<Int>,  // What would be free if the instances with no machine stayed where they began.
   best_layout: Layout,
   best_score: Score,
+  bar: Score,
   steps_left: Int,
   has_given_up: Bool = false,
   // The best score with which each number of items has left each amount of memory free.
   reached: Map<(Int, List<Int>), Score> = Map(),
 }
 
-// Gives up once it has tried `limit` partial layouts.
+// Whether any layout empties the machine is asked first, and by itself. That's often plain even
+// when the fewest services to strand is too hard to find.
 pub fn best_layout(puzzle: Puzzle, limit: Int) -> Packing {
+  layout = puzzle.home.starting_layout()
+  score = Score(puzzle.stranded(layout).size, Effort {})
+  start = Packing { layout, score, floor: Score(0, Effort {}) }
+  first = improve(puzzle, start, Score(1, Effort {}), limit)
+  if first.score.stranded == 0 { first } else { improve(puzzle, first, first.score, limit) }
+}
+
+// Looks for the best layout that scores below `bar`. Gives up once it has tried `limit` partial
+// layouts.
+fn improve(puzzle: Puzzle, known: Packing, bar: Score, limit: Int) -> Packing {
   layout = puzzle.home.starting_layout()
   var packer = Packer {
     hosts: layout.map(host => some(host)),
     free: puzzle.free_memory(layout),
     spare: puzzle.free_memory(layout),
-    best_layout: layout,
-    best_score: Score(puzzle.stranded(layout).size, Effort {}),
+    best_layout: known.layout,
+    best_score: known.score,
+    bar,
     steps_left: limit,
   }
 
@@ -40,9 +53,11 @@ pub fn best_layout(puzzle: Puzzle, limit: Int) -> Packing {
   for item in items { packer.lift(puzzle, item.index) }
   stuck = Score(packer.hosts.count(host => host == puzzle.leaving), Effort {})
   packer.pack(puzzle, items, stuck)
-  floor = if packer.has_given_up { stuck } else { packer.best_score }
+  floor = if packer.has_given_up { max(known.floor, stuck) } else { packer.score_to_beat() }
   Packing { layout: packer.best_layout, score: packer.best_score, floor }
 }
+
+fn Packer.score_to_beat(self) -> Score { min(@best_score, @bar) }
 
 fn movable_items(puzzle: Puzzle) -> List<Item> {
   instances = puzzle.home.instances
@@ -144,7 +159,8 @@ fn Packer.lift(edit self, puzzle: Puzzle, index: Size) {
   @spare[instance.host] -= instance.memory_mb
 }
 
-// Returns false only if no way of placing the items can beat the best layout so far.
+// Returns false only if no way of placing the items can beat both the bar and the best layout so
+// far.
 fn Packer.could_improve(self, puzzle: Puzzle, items: [Item], score: Score) -> Bool {
   var excess_mb = items[0].rest_mb - (@free.sum() - @free[puzzle.leaving])
   var stranded = score.stranded
@@ -164,7 +180,7 @@ fn Packer.could_improve(self, puzzle: Puzzle, items: [Item], score: Score) -> Bo
     }
   }
 
-  excess_mb <= 0 and Score(stranded, score.effort.plus(items[0].rest_effort)) < @best_score
+  excess_mb <= 0 and Score(stranded, score.effort.plus(items[0].rest_effort)) < @score_to_beat()
 }
 
 // Returns true if these items have been tried with the same free memory, from a score that was no
