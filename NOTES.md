@@ -7,10 +7,15 @@
   no space during a move to ignore, and could never copy more than another plan.
 - **May moves overlap?** Here they don't. Each one finishes before the next begins.
 - **How long may the search take?** The problem is exponential, so the search has a limit, which
-  `--limit` raises. If that left anything unsettled, the output says so.
-- **Should names that look alike be refused?** Names are compared exactly, so `desk` with a space
-  after it is another machine than `desk`, though the printed steps wouldn't show the difference.
-  Both are accepted, since such a home breaks no rule.
+  `--limit` raises. If that left anything unsettled, the output says so. That can happen with three
+  machines and 15 services, if everything would fit but two large services can't get past each
+  other. The alternative is to search until it's settled, with no bound on time or memory.
+- **Should names that look alike be refused?** Names are compared exactly, and the output doesn't
+  show a space at the end of one. So `dns` and `dns ` are two services, which may be put on one
+  machine. A machine with `zigbee ` doesn't have `zigbee`, which can rule out a plan. And if `desk`
+  and `desk ` are both listed, "Nothing runs on desk" is only about the first. Such a home is
+  accepted, since it breaks no rule. The alternative is to refuse a file in which two names differ
+  only in spaces at their ends, in case or in how an accent was typed.
 
 ## Rules that must always hold
 1. No machine exceeds its memory at any step, counting a service in transit on both machines.
@@ -32,6 +37,8 @@
 - If both plans copy the same data, the one with fewer moves wins, and after that the search's.
 - If the machine can't be emptied, no moves are printed. The services that are listed are a smallest
   set that would have to stay on it, and began there. Another set of that size may do as well.
+- If the other machines have less memory between them than all the services need, the answer is that
+  there's no plan, whatever the limit.
 - A service's reason is the first of these that applies: no other machine has all its devices, fewer
   of those are left than it has copies, or room couldn't be made. If the search reached its limit,
   the last only says that it stopped before it found room.

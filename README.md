@@ -40,9 +40,11 @@ A home is a JSON file like [examples/home.json](examples/home.json).
 | 3 | The output couldn't be written. |
 | 4 | The search reached its limit with no plan, though there may be one. |
 
-A home of up to 60 services usually takes a fraction of a second. In a very tight or much larger
-one, the search may reach its limit after a few seconds and about 500 MB, and then it says so. To
-let it go on, raise `--limit` from its default of 2000000. Its memory grows in proportion.
+A home of three machines and up to 100 services usually takes a fraction of a second. The search may
+reach its limit in one with more machines, or in a tight one of as few as 15 services, and then it
+says so. That takes a few seconds and up to about 650 MB, or more with hundreds of services: one
+home of 1,000 took 12 seconds and 1.5 GB. To let it go on, raise `--limit` from its default of
+2000000. Its memory grows in proportion.
 
 ## What's proved
 **Plans.** Neither planner is trusted. Their moves are checked by the replay on every run, and it's
@@ -56,7 +58,7 @@ proved that the replay accepts a list of moves exactly when all of these hold (s
 A plan is chosen whenever either planner's is valid, the chosen one is valid, and neither planner
 had a valid plan that copies less data. The table of a plan has a row for each move, in order, with
 that move's number, service and two machines. The proof stops at those cells, before they're laid
-out and printed.
+out and printed. Finding the machine that you named is only tested.
 
 **No plan.** The services that the replay finds left behind are exactly those that the search's
 moves leave on the machine, and those moves are safe. So they could be the only ones left.
@@ -82,12 +84,14 @@ The program panics, and prints no answer, if either of these fails.
   began on the machine, unless the search says that it reached its limit. It's compared with an
   exhaustive planner on about 3,000 homes of up to seven copies in all. Half of them empty any of up
   to five machines, and may have services with several devices. It's also run on 400 homes of 10 to
-  30 services that are built to have a plan, and a few of up to 1,000 with known answers.
+  30 services that are built to have a plan, on 200 more with three machines and 40 to 80 services
+  of real sizes, and on a few of up to 1,000 with known answers.
 - **The whole command, from the file to what's printed.** On 600 small drawn homes, and those 400,
   the printed steps are read back by name and followed. On the small ones, both summaries, the
   listed services and every reason are checked too, including that room couldn't be made.
 - **The exit codes, and the sentences about the limit.** On 600 small homes, the command is run at
-  each limit up to 100 that changes what the search finds, and has to say only what's true.
+  each limit up to 100 that changes what the search finds, and has to say only what's true. If the
+  other machines have too little memory in all, it has to say that there's no plan.
 - **The old placer, and the translation to and from Go.** Its moves are compared with the rule in
   NOTES.md on 6,000 drawn homes.
 - **Decoding the JSON,** including which names and amounts it allows, and the wording of refusals.
