@@ -1,15 +1,6 @@
 # Notes
 
 ## Open questions about the spec
-- **What does the old placer move?** The spec only says that it filters by device and picks the
-  emptiest host. Here it lays out every service afresh on the machines that stay, and lists the
-  differences as moves. If it only moved the services of the machine being emptied, it would have
-  no space during a move to ignore, and could never copy more than another plan.
-- **May moves overlap?** Here they don't. Each one finishes before the next begins.
-- **How long may the search take?** The problem is exponential, so the search has a limit, which
-  `--limit` raises. If that left anything unsettled, the output says so. That can happen with three
-  machines and 15 services, if everything would fit but two large services can't get past each
-  other. The alternative is to search until it's settled, with no bound on time or memory.
 - **Should names that look alike be refused?** Names are compared exactly, and the output doesn't
   show a space at the end of one. So `dns` and `dns ` are two services, which may be put on one
   machine. A machine with `zigbee ` doesn't have `zigbee`, which can rule out a plan. And if `desk`
@@ -34,6 +25,9 @@
   can share a device, and a machine that lists a device's name counts as having it.
 - A home that already breaks a rule, or has a field that isn't known, is refused.
 - Amounts are whole megabytes, from 0 to 4,294,967,295.
+- Moves don't overlap. Each one finishes before the next begins.
+- The search has a limit, which `--limit` raises. If that left anything unsettled, the output says
+  so.
 - If both plans copy the same data, the one with fewer moves wins, and after that the search's.
 - If the machine can't be emptied, no moves are printed. The services that are listed are a smallest
   set that would have to stay on it, and began there. Another set of that size may do as well.
@@ -42,6 +36,8 @@
 - A service's reason is the first of these that applies: no other machine has all its devices, fewer
   of those are left than it has copies, or room couldn't be made. If the search reached its limit,
   the last only says that it stopped before it found room.
+- The old placer lays out every service afresh on the machines that stay, and lists the differences
+  as moves.
 - The old placer takes the services largest first, and gives each copy the emptiest machine that has
   its devices and room for it, and wasn't given another copy. The emptiest has the most megabytes
   that it hasn't given out yet. Ties go to the service or machine that's listed first.
