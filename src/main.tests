@@ -134,6 +134,49 @@ test "bad input exits with 2" with scenarios {
   })
 }
 
+fn run_home(machines: Str, services: Str, leaving: Str) -> CommandResult {
+  scenarios.write_file("typed", `{"machines": [` + machines + `], "services": [` + services + "]}")
+  run_command(shlex.join(["typed", leaving]))
+}
+
+fn refusal(complaint: Str) -> CommandResult {
+  CommandResult { exit_code: 2, stderr: "unplug: {complaint}\n" }
+}
+
+const attic_and_desk = `{"name": "attic", "memory_mb": 4096}, {"name": "desk", "memory_mb": 4096}`
+
+fn dns(name: Str, machine: Str) -> Text {
+  `{"name": "` + name + `", "memory_mb": 64, "data_mb": 5, "on": ["` + machine + `"]}`
+}
+
+// Asks to empty attic, where lights uses zigbee. The only other machine lists this device.
+fn move_lights(device: Str) -> CommandResult {
+  run_home(
+    `{"name": "attic", "memory_mb": 4096, "devices": ["zigbee"]}, `
+      + `{"name": "desk", "memory_mb": 4096, "devices": ["`
+      + device
+      + `"]}`,
+    `{"name": "lights", "memory_mb": 512, "data_mb": 40, "devices": ["zigbee"], "on": ["attic"]}`,
+    "attic",
+  )
+}
+
+test "a name with a space at an end is refused" with scenarios {
+  with_tool(() => {
+    expect run_home(attic_and_desk, dns("dns", "attic") + "," + dns("dns ", "desk"), "attic")
+      == refusal(`"services[1].name": can't begin or end with a space`)
+
+    desks = `{"name": "desk", "memory_mb": 4096}, {"name": "desk ", "memory_mb": 4096}`
+    expect run_home(desks, dns("dns", "desk "), "desk")
+      == refusal(`"machines[1].name": can't begin or end with a space`)
+
+    for device in ["zigbee ", `\u00a0zigbee`] {
+      expect move_lights(device)
+        == refusal(`"machines[1].devices[0]": can't begin or end with a space`)
+    }
+  })
+}
+
 test "a plan that can't be written exits with 3" with scenarios {
   with_tool(() => {
     process = start_command("roomy a")
