@@ -1,5 +1,6 @@
 // Reads the JSON file that describes a home.
 import json { Json }
+import unicode
 import ./home { Home, Instance, Machine, Megabytes }
 
 // Names are printed in plans, so they can't hold anything that would garble a terminal.
@@ -9,6 +10,8 @@ type MachineNames = List<Name> where not it.is_empty(), "needs at least one mach
 fn is_name(text: Str) -> Bool {
   not text.is_blank() and not text.chars.any(c => c.is_unsafe_to_print())
 }
+
+fn is_trimmed(text: Str) -> Bool { unicode.trim(text) == text }
 
 data HomeFile is Json { machines: List<MachineEntry>, services: List<ServiceEntry> }
 data MachineEntry is Json { name: Name, memory_mb: Megabytes, devices: List<Name> = [] }
@@ -47,6 +50,8 @@ fn HomeFile.to_home(self) -> Home {
   claim if succeeds {
     result.machines == listed_machines(self) and result.instances == listed_instances(self)
   }
+
+  claim if succeeds { has_trimmed_names(result.machines, result.instances) }
 
   if first_repeated(@machines.map(entry => entry.name)) is some(name) {
     fail BadName.repeated_machine(name)
@@ -116,6 +121,16 @@ spec fn has_clear_names(file: HomeFile) -> Bool {
     })
     and every service in file.services {
       every name in service.on { file.machines.any(machine => machine.name == name) }
+    }
+}
+
+// The output wouldn't show white space at an end of a name.
+spec fn has_trimmed_names(machines: [Machine], instances: [Instance]) -> Bool {
+  (every machine in machines {
+    is_trimmed(machine.name) and every device in machine.devices { is_trimmed(device) }
+  })
+    and every one in instances {
+      is_trimmed(one.service) and every device in one.devices { is_trimmed(device) }
     }
 }
 

@@ -64,6 +64,40 @@ test "a bad field is refused with its path" {
   ) fails json.Error { path: "machines[0].name", .. }
 }
 
+// All that Unicode gives the property White_Space.
+const white_space = "\t\n\u{b}\u{c}\r \u{85}\u{a0}\u{1680}\u{2000}\u{2001}\u{2002}\u{2003}\u{2004}"
+  + "\u{2005}\u{2006}\u{2007}\u{2008}\u{2009}\u{200a}\u{2028}\u{2029}\u{202f}\u{205f}\u{3000}"
+
+test "white space at either end of any name is refused with its path" {
+  (path, before, name) = each(
+    ("machines[1].name", `"name": `, "b"),
+    ("machines[0].devices[0]", `8, "devices": [`, "gpu"),
+    ("services[0].name", `"name": `, "dns"),
+    ("services[0].devices[0]", `1, "devices": [`, "gpu"),
+    ("services[0].on[0]", `"on": [`, "a"),
+  )
+
+  source = file(dns(`"devices": ["gpu"], "on": ["a"]`))
+  expect complaint(source) == "accepted"
+  for space in white_space.chars {
+    for typed in ["{space}{name}", "{name}{space}"] {
+      expect complaint(source.replace(before + json.encode(name), before + json.encode(typed)))
+        == "\"{path}\": can't begin or end with a space"
+    }
+  }
+}
+
+test "any other printable character may end a name, and spaces may be inside one" {
+  for code in 0..=0x10ffff {
+    c = Char.of(u32(code)) else continue
+    is_printable = not c.is_unsafe_to_print()
+    may_end = is_printable and not white_space.contains("{c}")
+    expect (Name.of("{c}a") is not none) == may_end
+    expect (Name.of("a{c}") is not none) == may_end
+    expect (Name.of("a{c}b") is not none) == is_printable
+  }
+}
+
 test "a damaged file never causes a panic" (position: u16, new_byte: u8?) {
   var source = file(dns(`"on": ["a"], "devices": ["gpu"]`)).into_bytes()
   at = Int(position) % source.size
