@@ -1,12 +1,7 @@
 # Notes
 
 ## Open questions about the spec
-- **Should names that look alike be refused?** Names are compared exactly, and the output doesn't
-  show a space at the end of one. So `dns` and `dns ` are two services, which may be put on one
-  machine. A machine with `zigbee ` doesn't have `zigbee`, which can rule out a plan. And if `desk`
-  and `desk ` are both listed, "Nothing runs on desk" is only about the first. Such a home is
-  accepted, since it breaks no rule. The alternative is to refuse a file in which two names differ
-  only in spaces at their ends, in case or in how an accent was typed.
+None.
 
 ## Rules that must always hold
 1. No machine exceeds its memory at any step, counting a service in transit on both machines.
@@ -17,7 +12,9 @@
 6. I'm never told that there's no plan when there is one.
 7. The printed steps are the chosen plan's, with its services and machines, in its order.
 8. If no plan is printed, the listed services could be the only ones left, and each reason is true.
-9. A well-formed home that keeps rules 1 to 3 at the start is accepted.
+9. I never get an answer about a home in which a name has white space at an end.
+10. Any other well-formed home that keeps rules 1 to 3 at the start is accepted, with its names
+    unchanged.
 
 ## Other rules
 - A home may have any number of machines, and not only three.

@@ -32,6 +32,9 @@ A home is a JSON file like [examples/home.json](examples/home.json).
 | Each of `machines` | `name`, `memory_mb`, and any `devices` that are attached |
 | Each of `services` | `name`, `memory_mb`, the `data_mb` that a move copies, any `devices` that it needs, and `on`, which lists a machine for each of its copies |
 
+A name of a machine, a service or a device can't begin or end with white space, which means any of
+Unicode's, such as a no-break space. Such a file is refused. Spaces inside a name are fine.
+
 | Exit code | Meaning |
 |-|-|
 | 0 | A plan was printed. |

@@ -1,10 +1,16 @@
 // Reads the JSON file that describes a home.
+part proofs/home_file
+
 import json { Json }
 import unicode
 import ./home { Home, Instance, Machine, Megabytes }
 
-// Names are printed in plans, so they can't hold anything that would garble a terminal.
-type Name = Text where is_name(it), "can't be blank or have control characters"
+// Names are printed in plans, so they can't hold anything that would garble a terminal, or have a
+// space at an end, where it wouldn't show. A blank one is left to the second complaint.
+type Name = Text
+  where it.is_blank() or is_trimmed(it), "can't begin or end with a space",
+    is_name(it), "can't be blank or have control characters"
+
 type MachineNames = List<Name> where not it.is_empty(), "needs at least one machine"
 
 fn is_name(text: Str) -> Bool {
@@ -92,6 +98,7 @@ fn HomeFile.to_home(self) -> Home {
   prove machines == listed_machines(self)
   prove instances == listed_instances(self)
   prove has_clear_names(self)
+  proof listed_names_are_trimmed(self)
   Home.new(machines, instances)
 }
 

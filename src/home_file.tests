@@ -87,6 +87,11 @@ test "white space at either end of any name is refused with its path" {
   }
 }
 
+test "a name with nothing but spaces is called blank" {
+  expect complaint(file("", `{"name": "  ", "memory_mb": 1}`))
+    == `"machines[0].name": can't be blank or have control characters`
+}
+
 test "any other printable character may end a name, and spaces may be inside one" {
   for code in 0..=0x10ffff {
     c = Char.of(u32(code)) else continue
