@@ -177,6 +177,55 @@ test "a name with a space at an end is refused" with scenarios {
   })
 }
 
+test "two names of one kind that differ only in capitals are refused" with scenarios {
+  with_tool(() => {
+    expect move_lights("Zigbee") == refusal("the devices zigbee and Zigbee differ only in capitals")
+
+    wiki = `{"name": "wiki", "memory_mb": 512, "data_mb": 700, "on": ["desk"]}`
+    expect run_home(
+      attic_and_desk,
+      [dns("dns", "attic"), wiki, dns("DNS", "desk")].join(","),
+      "attic",
+    ) == refusal("the services dns and DNS differ only in capitals")
+
+    machines = `{"name": "desk", "memory_mb": 4096}, {"name": "attic", "memory_mb": 4096}, `
+      + `{"name": "Desk", "memory_mb": 4096}`
+    expect run_home(machines, dns("dns", "Desk"), "desk")
+      == refusal("the machines desk and Desk differ only in capitals")
+  })
+}
+
+test "names of different kinds may be alike, and are printed as they were typed" with scenarios {
+  with_tool(() => {
+    machines = `{"name": "Living room", "memory_mb": 4096, "devices": ["zigbee"]}, `
+      + `{"name": "nas", "memory_mb": 4096, "devices": ["zigbee"]}`
+    services = `{"name": "Zigbee", "memory_mb": 512, "data_mb": 40, "devices": ["zigbee"], `
+      + `"on": ["Living room"]}, {"name": "NAS", "memory_mb": 1024, "data_mb": 9000, "on": ["nas"]}`
+    expect run_home(machines, services, "Living room") == CommandResult {
+      stdout: """
+        Old placer: 1 move, copying 40 MB
+        Search:     1 move, copying 40 MB
+
+        To empty Living room, follow the search's plan, one move at a time:
+        1.  Zigbee  Living room -> nas  40 MB
+
+        """,
+    }
+  })
+}
+
+test "a machine is only found by its exact name" with scenarios {
+  with_tool(() => {
+    for name in ["Attic", "attic "] {
+      expect run_home(attic_and_desk, dns("dns", "attic"), name)
+        == refusal("there's no machine named {name}")
+    }
+
+    expect run_home(attic_and_desk, dns("dns", "Attic"), "attic")
+      == refusal("dns is on Attic, which isn't listed")
+  })
+}
+
 test "a plan that can't be written exits with 3" with scenarios {
   with_tool(() => {
     process = start_command("roomy a")
