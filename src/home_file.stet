@@ -52,12 +52,15 @@ pub fn parse(source: [u8]) -> Home {
 
 fn HomeFile.to_home(self) -> Home {
   claim succeeds
-    == (has_clear_names(self) and home.keeps_rules(listed_machines(self), listed_instances(self)))
+    == (has_clear_names(self)
+      and has_no_look_alikes(self)
+      and home.keeps_rules(listed_machines(self), listed_instances(self)))
   claim if succeeds {
     result.machines == listed_machines(self) and result.instances == listed_instances(self)
   }
 
   claim if succeeds { has_trimmed_names(result.machines, result.instances) }
+  claim if succeeds { capitals_hide_nothing(result.machines, result.instances) }
 
   if first_repeated(@machines.map(entry => entry.name)) is some(name) {
     fail BadName.repeated_machine(name)
@@ -131,6 +134,33 @@ spec fn has_clear_names(file: HomeFile) -> Bool {
     }
 }
 
+// No two machines, services or devices have names that differ only in the capitals A to Z.
+spec fn has_no_look_alikes(file: HomeFile) -> Bool {
+  opaque
+  are_spelled_one_way(file.machines.map(entry => entry.name))
+    and are_spelled_one_way(file.services.map(entry => entry.name))
+    and are_spelled_one_way(listed_devices(file))
+}
+
+spec fn are_spelled_one_way(names: [Text]) -> Bool {
+  opaque
+  every one in names {
+    every other in names {
+      if one.lower_ascii() == other.lower_ascii() { one == other }
+    }
+  }
+}
+
+// The planners compare names exactly. So a capital mustn't make one machine or service pass for
+// two, or make a machine seem to lack a device that a service needs.
+spec fn capitals_hide_nothing(machines: [Machine], instances: [Instance]) -> Bool {
+  are_spelled_one_way(machines.map(machine => machine.name))
+    and are_spelled_one_way(instances.map(one => one.service))
+    and every one in instances {
+      every machine in machines { are_spelled_one_way(one.devices + machine.devices) }
+    }
+}
+
 // The output wouldn't show white space at an end of a name.
 spec fn has_trimmed_names(machines: [Machine], instances: [Instance]) -> Bool {
   (every machine in machines {
@@ -139,6 +169,10 @@ spec fn has_trimmed_names(machines: [Machine], instances: [Instance]) -> Bool {
     and every one in instances {
       is_trimmed(one.service) and every device in one.devices { is_trimmed(device) }
     }
+}
+
+spec fn listed_devices(file: HomeFile) -> [Name] {
+  file.machines.flat_map(entry => entry.devices) + file.services.flat_map(entry => entry.devices)
 }
 
 spec fn listed_machines(file: HomeFile) -> [Machine] {

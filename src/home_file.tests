@@ -1,3 +1,4 @@
+import random { Rng }
 import ./drawn
 import ./samples { instance }
 
@@ -100,6 +101,84 @@ test "any other printable character may end a name, and spaces may be inside one
     expect (Name.of("{c}a") is not none) == may_end
     expect (Name.of("a{c}") is not none) == may_end
     expect (Name.of("a{c}b") is not none) == is_printable
+  }
+}
+
+// The spellings in each group differ only in the capitals A to Z, and no others do. Those that
+// stand alone have the characters next to A and Z, the Kelvin sign, or é in its different forms.
+const spellings: List<List<Name>> = [
+  ["az", "Az", "aZ", "AZ"],
+  ["usb k", "USB K"],
+  ["café", "CAFé"],
+  ["CAFÉ"],
+  ["cafe\u{301}"],
+  ["usb \u{212a}"],
+  ["usb  k"],
+  ["@["],
+  ["`["],
+  ["@\{"],
+]
+
+fn draw_names(edit rng: Rng, most: Int) -> List<Name> {
+  rng.sample(spellings.flat_map(group => group), Size(rng.below(most + 1)))
+}
+
+// Returns a file whose names are all that could be wrong with it. Its services are on a machine
+// that has their devices, though it may spell them differently.
+fn draw_file(edit rng: Rng) -> HomeFile {
+  var host = MachineEntry { name: "host", memory_mb: 0, devices: [] }
+  var machines = List<MachineEntry>(), services = List<ServiceEntry>()
+  for name in draw_names(edit rng, 4) {
+    devices = draw_names(edit rng, 1)
+    for device in devices {
+      group = spellings.first_where(one => one.has(device)) else panic("it was drawn from one")
+      host.devices.push(group[rng.below(group.size)])
+    }
+
+    services.push(ServiceEntry { name, memory_mb: 0, data_mb: 0, devices, on: ["host"] })
+  }
+
+  for name in draw_names(edit rng, 4) {
+    machines.push(MachineEntry { name, memory_mb: 0, devices: draw_names(edit rng, 2) })
+  }
+
+  machines.push(host)
+  HomeFile { machines, services }
+}
+
+// Returns each complaint about capitals that would be true of these names.
+fn true_complaints(kind: Str, names: [Name]) -> List<Text> {
+  var complaints = List<Text>()
+  for one in names {
+    for other in names {
+      if one != other and spellings.any(group => group.has(one) and group.has(other)) {
+        complaints.push("the {kind} {one} and {other} differ only in capitals")
+      }
+    }
+  }
+
+  complaints
+}
+
+test "a file is refused exactly when two names of one kind differ only in the capitals A to Z" {
+  var outcomes = List<Text>()
+  for seed in 0..3000 {
+    var rng = random.new(u64(seed))
+    written = draw_file(edit rng)
+    var devices = List<Name>()
+    for entry in written.machines { devices += entry.devices }
+    for entry in written.services { devices += entry.devices }
+    allowed = true_complaints("machines", written.machines.map(entry => entry.name))
+      + true_complaints("services", written.services.map(entry => entry.name))
+      + true_complaints("devices", devices)
+
+    outcome = complaint(json.encode(written))
+    expect if allowed.is_empty() { outcome == "accepted" } else { allowed.has(outcome) }
+    outcomes.push(outcome)
+  }
+
+  for start in ["accepted", "the machines", "the services", "the devices"] {
+    expect outcomes.count(outcome => outcome.starts_with(start)) >= 100
   }
 }
 
