@@ -12,7 +12,8 @@ None.
 6. I'm never told that there's no plan when there is one.
 7. The printed steps are the chosen plan's, with its services and machines, in its order.
 8. If no plan is printed, the listed services could be the only ones left, and each reason is true.
-9. I never get an answer about a home in which a name has white space at an end.
+9. I never get an answer about a home in which a name has white space at an end, or two names of
+   one kind differ only in the capitals A to Z.
 10. Any other well-formed home that keeps rules 1 to 3 at the start is accepted, with its names
     unchanged.
 

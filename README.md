@@ -32,8 +32,17 @@ A home is a JSON file like [examples/home.json](examples/home.json).
 | Each of `machines` | `name`, `memory_mb`, and any `devices` that are attached |
 | Each of `services` | `name`, `memory_mb`, the `data_mb` that a move copies, any `devices` that it needs, and `on`, which lists a machine for each of its copies |
 
-A name of a machine, a service or a device can't begin or end with white space, which means any of
-Unicode's, such as a no-break space. Such a file is refused. Spaces inside a name are fine.
+A file is refused if it has either of these slips in the name of a machine, a service or a device.
+- **Spaces at the ends.** A name can't begin or end with white space, which means any of Unicode's,
+  such as a no-break space. Spaces inside a name are fine.
+- **Capitals.** Two machines, two services or two devices can't have names that differ only in which
+  of the letters A to Z are capitals. For devices, that goes for all of the file's lists together.
+  Names of different kinds may be alike, so a service `Zigbee` may need a device `zigbee`.
+
+Otherwise names are compared exactly, on the command line and in `on` too, and printed as they were
+typed. So some names that look alike are still different: those with other letters, such as `Küche`
+and `KÜche`, with accents that were typed in different ways, or with an invisible character that
+isn't white space, such as a zero-width space.
 
 | Exit code | Meaning |
 |-|-|

@@ -16,7 +16,7 @@ const machine_names: List<Text> = ["attic", "desk", "desk 2", "Küche", "書斎"
 const service_names: List<Text> = [
   "dns",
   "dns2",
-  "DNS",
+  "CAFÉ",
   "wiki",
   "temporary",
   "photos 3",

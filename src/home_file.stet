@@ -33,6 +33,7 @@ data ServiceEntry is Json {
 pub type BadName =
   | repeated_machine(Text)
   | repeated_service(Text)
+  | look_alikes(kind: Text, one: Text, other: Text)
   | unknown_machine(service: Text, machine: Text)
 
 BadName is Shown {
@@ -40,6 +41,7 @@ BadName is Shown {
     match self {
       :repeated_machine(name) => "two machines are named {name}"
       :repeated_service(name) => "two services are named {name}"
+      :look_alikes(kind, one, other) => "the {kind} {one} and {other} differ only in capitals"
       :unknown_machine(service, machine) => "{service} is on {machine}, which isn't listed"
     }
   }
@@ -69,6 +71,8 @@ fn HomeFile.to_home(self) -> Home {
   if first_repeated(@services.map(entry => entry.name)) is some(name) {
     fail BadName.repeated_service(name)
   }
+
+  @check_capitals()
 
   machines = @machines.map(entry => Machine {
     name: entry.name,
@@ -102,6 +106,7 @@ fn HomeFile.to_home(self) -> Home {
   prove instances == listed_instances(self)
   prove has_clear_names(self)
   proof listed_names_are_trimmed(self)
+  proof listed_capitals_hide_nothing(self)
   Home.new(machines, instances)
 }
 
@@ -119,6 +124,33 @@ fn first_repeated(names: [Name]) -> Text? {
   }
 
   none
+}
+
+fn HomeFile.check_capitals(self) {
+  claim succeeds == has_no_look_alikes(self)
+
+  check_spellings("machines", @machines.map(entry => entry.name))
+  check_spellings("services", @services.map(entry => entry.name))
+  check_spellings(
+    "devices",
+    @machines.flat_map(entry => entry.devices) + @services.flat_map(entry => entry.devices),
+  )
+}
+
+// Fails if two of the names differ only in capitals. The same spelling may come up more than once.
+fn check_spellings(kind: Str, names: [Name]) {
+  claim succeeds == are_spelled_one_way(names)
+
+  var spellings = Map<Text, Text>()
+  for at, name in names {
+    invariant every one in names[..at] { spellings.get(one.lower_ascii()) == one }
+    invariant every key, one in spellings {
+      key == one.lower_ascii() and names[..at].any(other => other == one)
+    }
+
+    first = spellings.get_or_insert(name.lower_ascii(), name)
+    if first != name { fail BadName.look_alikes(kind, first, name) }
+  }
 }
 
 // No two machines or services have the same name, and each name in an `on` is a machine's.

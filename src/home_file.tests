@@ -106,7 +106,7 @@ test "any other printable character may end a name, and spaces may be inside one
 
 // The spellings in each group differ only in the capitals A to Z, and no others do. Those that
 // stand alone have the characters next to A and Z, the Kelvin sign, or é in its different forms.
-const spellings: List<List<Name>> = [
+const spelling_groups: List<List<Name>> = [
   ["az", "Az", "aZ", "AZ"],
   ["usb k", "USB K"],
   ["café", "CAFé"],
@@ -120,7 +120,7 @@ const spellings: List<List<Name>> = [
 ]
 
 fn draw_names(edit rng: Rng, most: Int) -> List<Name> {
-  rng.sample(spellings.flat_map(group => group), Size(rng.below(most + 1)))
+  rng.sample(spelling_groups.flat_map(group => group), Size(rng.below(most + 1)))
 }
 
 // Returns a file whose names are all that could be wrong with it. Its services are on a machine
@@ -131,7 +131,8 @@ fn draw_file(edit rng: Rng) -> HomeFile {
   for name in draw_names(edit rng, 4) {
     devices = draw_names(edit rng, 1)
     for device in devices {
-      group = spellings.first_where(one => one.has(device)) else panic("it was drawn from one")
+      group =
+        spelling_groups.first_where(one => one.has(device)) else panic("it was drawn from one")
       host.devices.push(group[rng.below(group.size)])
     }
 
@@ -151,7 +152,7 @@ fn true_complaints(kind: Str, names: [Name]) -> List<Text> {
   var complaints = List<Text>()
   for one in names {
     for other in names {
-      if one != other and spellings.any(group => group.has(one) and group.has(other)) {
+      if one != other and spelling_groups.any(group => group.has(one) and group.has(other)) {
         complaints.push("the {kind} {one} and {other} differ only in capitals")
       }
     }

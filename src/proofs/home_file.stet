@@ -21,3 +21,29 @@ proof fn listed_names_are_trimmed(file: HomeFile) {
     every device in one.devices { is_trimmed(device) }
   }
 }
+
+proof fn listed_capitals_hide_nothing(file: HomeFile) {
+  require has_no_look_alikes(file)
+  claim capitals_hide_nothing(listed_machines(file), listed_instances(file))
+
+  machines = listed_machines(file)
+  instances = listed_instances(file)
+  prove every one in instances { file.services.any(entry => is_copy_of(one, entry)) }
+  prove are_spelled_one_way(machines.map(machine => machine.name))
+  prove are_spelled_one_way(instances.map(one => one.service))
+  prove every entry in file.machines {
+    every device in entry.devices { listed_devices(file).has(device) }
+  }
+
+  prove every machine in machines {
+    every device in machine.devices { listed_devices(file).has(device) }
+  }
+
+  prove every one in instances {
+    every device in one.devices { listed_devices(file).has(device) }
+  }
+
+  prove every one in instances {
+    every machine in machines { are_spelled_one_way(one.devices + machine.devices) }
+  }
+}
