@@ -81,9 +81,10 @@ more copies than there are other machines with its devices. Either one rules out
 proofs stop before the list and its reasons are put into words.
 
 **Homes.** Once its JSON has been decoded, a file is accepted exactly when no two machines or
-services share a name, each `on` names listed machines, and the services start within memory, apart
-from their copies and with their devices. The home then has the file's machines and services,
-unchanged.
+services share a name, no two names of one kind differ only in the capitals A to Z, each `on` names
+listed machines, and the services start within memory, apart from their copies and with their
+devices. The home then has the file's machines and services, unchanged, and none of its names has
+white space at an end. Which characters count as white space is only tested.
 
 ## What's checked on every run
 The program panics, and prints no answer, if either of these fails.
@@ -107,4 +108,6 @@ The program panics, and prints no answer, if either of these fails.
 - **The old placer, and the translation to and from Go.** Its moves are compared with the rule in
   NOTES.md on 6,000 drawn homes.
 - **Decoding the JSON,** including which names and amounts it allows, and the wording of refusals.
+  Every Unicode character is tried at each end of a name, and inside one. The complaints about
+  capitals are checked on 3,000 drawn files.
 - That a tie in data goes to the plan with fewer moves.
