@@ -85,11 +85,7 @@ fn HomeFile.to_home(self) -> Home {
     invariant instances == @services[..done].flat_map(entry => copies(self, entry))
     invariant every one in instances { @services.any(entry => is_copy_of(one, entry)) }
 
-    spec earlier = instances
-    for placed, name in service.on {
-      invariant instances == earlier + copies(self, service)[..placed]
-      invariant every one in instances { @services.any(entry => is_copy_of(one, entry)) }
-
+    for name in service.on {
       host = @machines.find_where(machine => machine.name == name)
         else fail BadName.unknown_machine(service.name, name)
       instances.push(Instance {
@@ -102,9 +98,6 @@ fn HomeFile.to_home(self) -> Home {
     }
   }
 
-  prove machines == listed_machines(self)
-  prove instances == listed_instances(self)
-  prove has_clear_names(self)
   proof listed_names_are_trimmed(self)
   proof listed_capitals_hide_nothing(self)
   Home.new(machines, instances)

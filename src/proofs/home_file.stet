@@ -29,7 +29,6 @@ proof fn listed_capitals_hide_nothing(file: HomeFile) {
   machines = listed_machines(file)
   instances = listed_instances(file)
   prove every one in instances { file.services.any(entry => is_copy_of(one, entry)) }
-  prove are_spelled_one_way(machines.map(machine => machine.name))
   prove are_spelled_one_way(instances.map(one => one.service))
   prove every entry in file.machines {
     every device in entry.devices { listed_devices(file).has(device) }

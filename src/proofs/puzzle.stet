@@ -13,6 +13,7 @@ proof fn plan_needs_enough_machines(home: Home, leaving: Size, index: Size, move
     ends_on_a_destination(home, leaving, index, moves, at)
   }
 
+  // No copy is counted twice, and no two end on the same machine.
   prove all.all_distinct(at => at)
   prove every i, one in all {
     every j, other in all {
