@@ -1,6 +1,7 @@
 // The household's machines, and the services that run on them.
 
 pub type Megabytes = u32
+pub type StopCost = Int where 1 <= it <= 4_294_967_295
 
 pub data Machine { name: Text, memory_mb: Megabytes, devices: List<Text> }
 
@@ -11,6 +12,8 @@ pub data Instance {
   data_mb: Megabytes,
   devices: List<Text>,
   host: Size,
+  stop_cost: StopCost? = none,  // A service that has none is never stopped.
+  min_copies: Size = 0,
 }
 
 // Each field is a position in the list of instances or of machines.
@@ -46,6 +49,8 @@ pub spec fn copies_are_alike(instances: [Instance]) -> Bool {
         one.memory_mb == other.memory_mb
           and one.data_mb == other.data_mb
           and one.devices == other.devices
+          and one.stop_cost == other.stop_cost
+          and one.min_copies == other.min_copies
       }
     }
   }

@@ -3,7 +3,7 @@ part proofs/home_file
 
 import json { Json }
 import unicode
-import ./home { Home, Instance, Machine, Megabytes }
+import ./home { Home, Instance, Machine, Megabytes, StopCost }
 
 // Names are printed in plans, so they can't hold anything that would garble a terminal, or have a
 // space at an end, where it wouldn't show. A blank one is left to the second complaint.
@@ -22,13 +22,19 @@ fn is_trimmed(text: Str) -> Bool { unicode.trim(text) == text }
 data HomeFile is Json { machines: List<MachineEntry>, services: List<ServiceEntry> }
 data MachineEntry is Json { name: Name, memory_mb: Megabytes, devices: List<Name> = [] }
 
-data ServiceEntry is Json {
+data ServiceEntry {
   name: Name,
   memory_mb: Megabytes,
   data_mb: Megabytes,
   devices: List<Name> = [],
   on: MachineNames,
+  stop_cost: StopCost? = none,
+  min_copies: Int? = none,
 }
+  where min_copies is none or stop_cost is not none, "min_copies is only allowed beside stop_cost",
+    0 <= (min_copies else 0) <= on.size, "min_copies must be from 0 to the number of copies"
+
+ServiceEntry is Json { null_is_none = false }
 
 pub type BadName =
   | repeated_machine(Text)
@@ -94,6 +100,8 @@ fn HomeFile.to_home(self) -> Home {
         data_mb: service.data_mb,
         devices: service.devices,
         host,
+        stop_cost: service.stop_cost,
+        min_copies: service.min_copies else 0,
       })
     }
   }
@@ -220,6 +228,8 @@ spec fn copies(file: HomeFile, service: ServiceEntry) -> [Instance] {
     data_mb: service.data_mb,
     devices: service.devices,
     host: file.machines.find_where(machine => machine.name == name) else 0,
+    stop_cost: service.stop_cost,
+    min_copies: service.min_copies else 0,
   })
 }
 
@@ -228,4 +238,6 @@ spec fn is_copy_of(instance: Instance, service: ServiceEntry) -> Bool {
     and instance.memory_mb == service.memory_mb
     and instance.data_mb == service.data_mb
     and instance.devices == service.devices
+    and instance.stop_cost == service.stop_cost
+    and instance.min_copies == (service.min_copies else 0)
 }

@@ -65,6 +65,40 @@ test "a bad field is refused with its path" {
   ) fails json.Error { path: "machines[0].name", .. }
 }
 
+test "each copy has its service's stop_cost and min_copies" {
+  (fields, stop_cost, min_copies) = each(
+    (`"stop_cost": 1`, 1, 0),
+    (`"stop_cost": 7, "min_copies": 0`, 7, 0),
+    (`"stop_cost": 4294967295, "min_copies": 2`, 4_294_967_295, 2),
+  )
+
+  pair = parse(file(dns(`"on": ["a", "b"], ` + fields))).instances
+  expect pair.count(one => one.stop_cost == stop_cost and one.min_copies == min_copies) == 2
+}
+
+test "any other stop_cost is refused by name" {
+  value = each("0", "-1", "4294967296", "1.5", `"5"`, "true", "null")
+  expect complaint(file(dns(`"on": ["a"], "stop_cost": ` + value)))
+    .starts_with(`"services[0].stop_cost": `)
+}
+
+test "any other min_copies is refused by name" {
+  pair = `"on": ["a", "b"], "stop_cost": 1, "min_copies": `
+  for value in ["-1", "3"] {
+    expect complaint(file(dns(pair + value)))
+      == `"services[0]": min_copies must be from 0 to the number of copies`
+  }
+
+  for value in ["1.5", `"1"`, "null", "99999999999999999999"] {
+    expect complaint(file(dns(pair + value))).starts_with(`"services[0].min_copies": `)
+  }
+}
+
+test "min_copies is only allowed beside stop_cost" {
+  expect complaint(file(dns(`"on": ["a"], "min_copies": ` + each("0", "1"))))
+    == `"services[0]": min_copies is only allowed beside stop_cost`
+}
+
 // All that Unicode gives the property White_Space.
 const white_space = "\t\n\u{b}\u{c}\r \u{85}\u{a0}\u{1680}\u{2000}\u{2001}\u{2002}\u{2003}\u{2004}"
   + "\u{2005}\u{2006}\u{2007}\u{2008}\u{2009}\u{200a}\u{2028}\u{2029}\u{202f}\u{205f}\u{3000}"
