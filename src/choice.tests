@@ -1,8 +1,11 @@
-import ./samples { instance, machines, move }
+import ./samples { instance, machines, move, spare }
 
-fn winner_of(old_moves: [Move], searched_moves: [Move]) -> Planner? {
-  start = Home.new(machines([4, 4, 4]), [instance("x", 1, 0, 10), instance("stateless", 1, 1, 0)])
-  choose(start, 0, old_moves, searched_moves).winner?.planner
+fn winner_of(old_moves: [Move], searched_moves: [Move], stops: [Size] = []) -> Planner? {
+  start = Home.new(machines([4, 4, 4]), [
+    spare(instance("x", 1, 0, 10), 1),
+    instance("stateless", 1, 1, 0),
+  ])
+  choose(start, 0, old_moves, stops, searched_moves).winner?.planner
 }
 
 const direct: List<Move> = [move(0, 0, 1)]
@@ -23,4 +26,9 @@ test "an invalid plan never wins, however cheap" {
   expect winner_of([], roundabout) == :search
   expect winner_of(roundabout, []) == :old_placer
   expect winner_of([], []) is none
+}
+
+test "any amount of copying beats a stop" {
+  expect winner_of(roundabout, [], stops: [0]) == :old_placer
+  expect winner_of([], [], stops: [0]) == :search
 }

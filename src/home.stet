@@ -19,8 +19,8 @@ pub data Instance {
 // Each field is a position in the list of instances or of machines.
 pub data Move { instance: Size, from: Size, to: Size }
 
-// The position of each instance's machine, at some point in a plan.
-pub type Layout = List<Size>
+// The position of each instance's machine, at some point in a plan. A stopped one has none.
+pub type Layout = List<Size?>
 
 // A home that keeps the rules before anything has moved.
 pub type Home { pub readonly machines: List<Machine>, pub readonly instances: List<Instance> }
@@ -138,10 +138,19 @@ pub fn Home.find_machine(self, name: Str) -> Size? {
   @machines.find_where(machine => machine.name == name)
 }
 
-pub fn Home.starting_layout(self) -> Layout { @instances.map(instance => instance.host) }
+// Returns where everything is once these instances have stopped, and before any has moved.
+pub fn Home.starting_layout(self, stops: [Size]) -> Layout {
+  var layout = @instances.map(instance => some(instance.host))
+  for index in stops { layout[index] = none }
+  layout
+}
+
+pub fn Home.cost_of(self, stops: [Size]) -> Int {
+  stops.sum(index => @instances[index].stop_cost else panic("only what has a cost is stopped"))
+}
 
 // Returns the instances that are on this machine.
-pub fn residents(layout: [Size], machine: Size) -> List<Size> {
+pub fn residents(layout: [Size?], machine: Size) -> List<Size> {
   claim result.map(index => Int(index))
     == range_list(0, layout.size).filter(index => layout[index] == machine)
 

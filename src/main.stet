@@ -35,10 +35,11 @@ fn plan(home: Home, leaving: Size, limit: Limit) -> (Text, Exit) {
   proposal = OldPlacer.drain(home.machines, home.instances, leaving)
   puzzle = Puzzle(home, leaving)
   found = search.find_moves(puzzle, limit)
-  chosen = choice.choose(home, leaving, proposal.moves, found.moves)
+  chosen = choice.choose(home, leaving, proposal.moves, [], found.moves)
   stranded: List<Size> = match chosen.search {
     :valid(_) => []
     :rejected(:left_behind(left)) => left
+    :rejected(:bad_stop(_)) => panic("the search only stops what it may")
     :rejected(:bad_move(_, _, _)) => panic("the search only makes safe moves")
   }
 

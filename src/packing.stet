@@ -13,7 +13,7 @@ pub data Packing { layout: Layout, score: Score, floor: Score }
 data Item { index: Size, choices: List<Size>, rest_mb: Int = 0, rest_effort: Effort = Effort {} }
 
 type Packer {
-  hosts: List<Size?>,  // An instance has none until it's been given a machine.
+  hosts: Layout,  // An instance has none until it's been given a machine.
   free: List<Int>,
   spare: List<Int>,  // What would be free if the instances with no machine stayed where they began.
   best_layout: Layout,
@@ -28,7 +28,7 @@ type Packer {
 // Whether any layout empties the machine is asked first, and by itself. That's often plain even
 // when the fewest services to strand is too hard to find.
 pub fn best_layout(puzzle: Puzzle, limit: Int) -> Packing {
-  layout = puzzle.home.starting_layout()
+  layout = puzzle.home.starting_layout([])
   score = Score(puzzle.stranded(layout).size, Effort {})
   start = Packing { layout, score, floor: Score(0, Effort {}) }
   first = improve(puzzle, start, Score(1, Effort {}), limit)
@@ -38,9 +38,9 @@ pub fn best_layout(puzzle: Puzzle, limit: Int) -> Packing {
 // Looks for the best layout that scores below `bar`. Gives up once it has tried `limit` partial
 // layouts.
 fn improve(puzzle: Puzzle, known: Packing, bar: Score, limit: Int) -> Packing {
-  layout = puzzle.home.starting_layout()
+  layout = puzzle.home.starting_layout([])
   var packer = Packer {
-    hosts: layout.map(host => some(host)),
+    hosts: layout,
     free: puzzle.free_memory(layout),
     spare: puzzle.free_memory(layout),
     best_layout: known.layout,
@@ -61,7 +61,7 @@ fn Packer.score_to_beat(self) -> Score { min(@best_score, @bar) }
 
 fn movable_items(puzzle: Puzzle) -> List<Item> {
   instances = puzzle.home.instances
-  spare_mb = puzzle.free_memory(puzzle.home.starting_layout()).sum()
+  spare_mb = puzzle.free_memory(puzzle.home.starting_layout([])).sum()
   var items = List<Item>()
   for index, piece in puzzle.pieces {
     start = instances[index].host
@@ -110,7 +110,7 @@ fn has_choice(puzzle: Puzzle, index: Size) -> Bool {
 fn Packer.pack(edit self, puzzle: Puzzle, items: [Item], score: Score) {
   item = items.first() else {
     if score < @best_score {
-      @best_layout = @hosts.map(host => host else panic("every item has been placed"))
+      @best_layout = @hosts
       @best_score = score
     }
 

@@ -84,14 +84,17 @@ pub fn Puzzle.new(home: Home, leaving: Size) -> Puzzle {
 }
 
 // Returns each machine's unused memory.
-pub fn Puzzle.free_memory(self, layout: [Size]) -> List<Int> {
+pub fn Puzzle.free_memory(self, layout: [Size?]) -> List<Int> {
   var free = @home.machines.map(machine => Int(machine.memory_mb))
-  for index, host in layout { free[host] -= @home.instances[index].memory_mb }
+  for index, host in layout {
+    if host is some(at) { free[at] -= @home.instances[index].memory_mb }
+  }
+
   free
 }
 
 // Returns the instances that are on the machine that's leaving.
-pub fn Puzzle.stranded(self, layout: [Size]) -> List<Size> { residents(layout, @leaving) }
+pub fn Puzzle.stranded(self, layout: [Size?]) -> List<Size> { residents(layout, @leaving) }
 
 // Why an instance might be stranded. The first two are certain, whatever else is moved.
 pub type Obstacle = no_device | too_few_machines | no_room
@@ -100,18 +103,22 @@ pub fn Puzzle.obstacle(self, index: Size) -> Obstacle {
   require index < @home.instances.size
   spec devices = @home.instances[index].devices
   claim (result is :no_device)
-    == (not devices.is_empty() and every at, machine in @home.machines {
-      at == @leaving or not has_devices(machine, devices)
-    })
+    == (must_run(@home, index) > 0
+      and not devices.is_empty()
+      and every at, machine in @home.machines {
+        at == @leaving or not has_devices(machine, devices)
+      })
 
   claim (result is :no_room) == has_enough_machines(@home, @leaving, index)
   claim if result is not :no_room {
-    every moves: [Move] { not safety.is_valid(@home, moves, @leaving) }
+    every stops: [Size], moves: [Move] { not safety.is_valid(@home, stops, moves, @leaving) }
   } by {
-    prove every moves: [Move] {
-      if safety.is_valid(@home, moves, @leaving) { has_enough_machines(@home, @leaving, index) }
+    prove every stops: [Size], moves: [Move] {
+      if safety.is_valid(@home, stops, moves, @leaving) {
+        has_enough_machines(@home, @leaving, index)
+      }
     } by {
-      plan_needs_enough_machines(@home, @leaving, index, moves)
+      plan_needs_enough_machines(@home, @leaving, index, stops, moves)
     }
   }
 
@@ -123,8 +130,15 @@ pub fn Puzzle.obstacle(self, index: Size) -> Obstacle {
     every host in equipped(@home.machines, devices) { host == @leaving }
   }
 
+  if others >= @copies_needed(index) { return :no_room }
   if others == 0 and not @home.instances[index].devices.is_empty() { return :no_device }
-  if others <= piece.siblings.size { :too_few_machines } else { :no_room }
+  :too_few_machines
+}
+
+// Returns how many copies of the instance's service must keep running.
+fn Puzzle.copies_needed(self, index: Size) -> Int {
+  instance = @home.instances[index]
+  if instance.stop_cost is none { 1 + @pieces[index].siblings.size } else { instance.min_copies }
 }
 
 // The machines that stay and have the instance's devices.
@@ -133,7 +147,16 @@ spec fn destinations(home: Home, leaving: Int, index: Int) -> [Int] {
   equipped(home.machines, instance.devices).filter(at => at != leaving)
 }
 
-// There's a destination for the instance, and one for each other copy.
+// How many copies of the instance's service no plan may stop.
+spec fn must_run(home: Home, index: Int) -> Int {
+  if home.instances.get(index) is some(instance) and instance.stop_cost is not none {
+    instance.min_copies
+  } else {
+    1 + other_copies(home, index, home.instances.size).size
+  }
+}
+
+// There's a destination for each copy that must keep running.
 spec fn has_enough_machines(home: Home, leaving: Int, index: Int) -> Bool {
-  destinations(home, leaving, index).size >= 1 + other_copies(home, index, home.instances.size).size
+  destinations(home, leaving, index).size >= must_run(home, index)
 }

@@ -1,52 +1,85 @@
-// Replays a list of moves step by step. Neither planner is trusted: this is the only way to make
-// a Plan.
+// Replays stops and then moves, step by step. Neither planner is trusted: this is the only way to
+// make a Plan.
 import ./home { Home, Layout, Move, residents }
 import ./safety
 
 pub type Plan {
   pub readonly home: Home,
   pub readonly leaving: Size,
+  pub readonly stops: List<Size>,
   pub readonly moves: List<Move>,
+  pub readonly stop_cost: Int,
   pub readonly data_mb: Int,
 }
-  claim safety.is_valid(@home, @moves, @leaving)
+  claim safety.is_valid(@home, @stops, @moves, @leaving)
+  claim @stop_cost == safety.cost_of_stops(@home, @stops)
   claim @data_mb == safety.data_copied(@home, @moves)
 
 // Why a move can't be made.
 pub type Objection = impossible | missing_device(Text) | shared_machine | no_room(needed_mb: Int)
 
-// `step` counts from 0.
-pub type Rejection = bad_move(step: Size, move: Move, Objection) | left_behind(List<Size>)
+// `step` is a position in the list of moves.
+pub type Rejection =
+  | bad_stop(instance: Size)
+  | bad_move(step: Size, move: Move, Objection)
+  | left_behind(List<Size>)
 
-pub fn replay(home: Home, leaving: Size, moves: [Move]) -> Plan {
-  claim succeeds == safety.is_valid(home, moves, leaving)
+pub fn replay(home: Home, leaving: Size, stops: [Size], moves: [Move]) -> Plan {
+  claim succeeds == safety.is_valid(home, stops, moves, leaving)
   claim if succeeds {
-    result.home == home and result.leaving == leaving and result.moves == moves
+    result.home == home
+      and result.leaving == leaving
+      and result.stops == stops
+      and result.moves == moves
   }
 
-  claim if fails :left_behind(left) { safety.leaves_only(home, moves, leaving, left) }
+  claim if fails :left_behind(left) { safety.leaves_only(home, stops, moves, leaving, left) }
 
-  var layout = home.starting_layout(), data_mb = 0
+  if first_bad_stop(home, stops) is some(index) { fail Rejection.bad_stop(index) }
+
+  var layout = home.starting_layout(stops), data_mb = 0
   for step, move in moves {
     // `layout` is where the earlier moves have put everything.
-    invariant is_layout_after(home, moves[..step], layout)
+    invariant is_layout_after(home, stops, moves[..step], layout)
     invariant is_safe_at_rest(home, layout)
-    invariant every earlier in 0..step { safety.is_safe_step(home, moves, earlier) }
+    invariant every earlier in 0..step { safety.is_safe_step(home, stops, moves, earlier) }
 
-    proof judge_move(home, moves, step, layout)
+    proof judge_move(home, stops, moves, step, layout)
     if objection(home, layout, move) is some(reason) { fail Rejection.bad_move(step, move, reason) }
     proof allowed_move_ends_safely(home, layout, move)
     layout[move.instance] = move.to
     data_mb += home.instances[move.instance].data_mb
   }
 
-  proof judge_end(home, moves, layout)
+  proof judge_end(home, stops, moves, layout)
   if layout.has(leaving) { fail Rejection.left_behind(residents(layout, leaving)) }
-  Plan { home, leaving, moves, data_mb }
+  Plan { home, leaving, stops, moves, stop_cost: home.cost_of(stops), data_mb }
+}
+
+fn first_bad_stop(home: Home, stops: [Size]) -> Size? {
+  claim (result is none) == safety.may_stop(home, stops)
+
+  for at, index in stops {
+    if not can_spare(home, stops, index) or (at > 0 and stops[at - 1] >= index) { return index }
+  }
+
+  none
+}
+
+fn can_spare(home: Home, stops: [Size], index: Size) -> Bool {
+  claim result == safety.can_spare(home, stops, index)
+
+  stopping = home.instances.get(index) else return false
+  var running = 0
+  for at, other in home.instances {
+    if other.service == stopping.service and not stops.has(at) { running += 1 }
+  }
+
+  stopping.stop_cost is not none and running >= stopping.min_copies
 }
 
 // The source only loses an instance, so only the destination can break a rule.
-fn objection(home: Home, layout: [Size], move: Move) -> Objection? {
+fn objection(home: Home, layout: [Size?], move: Move) -> Objection? {
   require layout.size == home.instances.size
   claim (result is none) == is_allowed(home, layout, move)
 
@@ -69,11 +102,11 @@ fn objection(home: Home, layout: [Size], move: Move) -> Objection? {
 // to the same as the definitions in safety.stet.
 
 // The memory that the first `count` instances use on a machine.
-spec fn load(home: Home, layout: [Size], machine: Int, count: Int) -> Int {
+spec fn load(home: Home, layout: [Size?], machine: Int, count: Int) -> Int {
   range_list(0, count).sum(index => share(home, layout, machine, index))
 }
 
-spec fn share(home: Home, layout: [Size], machine: Int, index: Int) -> Int {
+spec fn share(home: Home, layout: [Size?], machine: Int, index: Int) -> Int {
   if layout.get(index) is some(host) and host == machine {
     safety.memory_of(home, index)
   } else {
@@ -81,25 +114,32 @@ spec fn share(home: Home, layout: [Size], machine: Int, index: Int) -> Int {
   }
 }
 
-spec fn is_layout_after(home: Home, moves: [Move], layout: [Size]) -> Bool {
-  layout.size == home.instances.size
-    and every index, host in layout { host == safety.host_after(home, moves, index) }
+spec fn is_layout_after(home: Home, stops: [Size], moves: [Move], layout: [Size?]) -> Bool {
+  layout.size == home.instances.size and every index, host in layout {
+    if stops.has(index) {
+      host is none
+    } else {
+      host is some(at) and at == safety.host_after(home, moves, index)
+    }
+  }
 }
 
-spec fn is_safe_at_rest(home: Home, layout: [Size]) -> Bool {
+spec fn is_safe_at_rest(home: Home, layout: [Size?]) -> Bool {
   layout.size == home.instances.size
-    and (every host in layout { host < home.machines.size })
+    and (every host in layout {
+      if host is some(at) { at < home.machines.size }
+    })
     and (every at, machine in home.machines {
       load(home, layout, at, layout.size) <= machine.memory_mb
     })
     and every i, one in home.instances {
       every j, other in home.instances {
-        if i != j and one.service == other.service { layout[i] != layout[j] }
+        if i != j and one.service == other.service { layout[i] is none or layout[i] != layout[j] }
       }
     }
 }
 
-spec fn is_allowed(home: Home, layout: [Size], move: Move) -> Bool {
+spec fn is_allowed(home: Home, layout: [Size?], move: Move) -> Bool {
   layout.size == home.instances.size
     and home.instances.get(move.instance) is some(moving)
     and home.machines.get(move.to) is some(destination)
@@ -110,18 +150,18 @@ spec fn is_allowed(home: Home, layout: [Size], move: Move) -> Bool {
     and every i, other in home.instances { layout[i] != move.to or other.service != moving.service }
 }
 
-proof fn judge_move(home: Home, moves: [Move], step: Int, layout: [Size]) {
+proof fn judge_move(home: Home, stops: [Size], moves: [Move], step: Int, layout: [Size?]) {
   require 0 <= step < moves.size
-  require is_layout_after(home, moves[..step], layout), is_safe_at_rest(home, layout)
-  claim safety.is_safe_step(home, moves, step) == is_allowed(home, layout, moves[step])
+  require is_layout_after(home, stops, moves[..step], layout), is_safe_at_rest(home, layout)
+  claim safety.is_safe_step(home, stops, moves, step) == is_allowed(home, layout, moves[step])
 }
 
-proof fn judge_end(home: Home, moves: [Move], layout: [Size]) {
-  require is_layout_after(home, moves, layout), is_safe_at_rest(home, layout)
-  claim safety.is_safe_step(home, moves, moves.size)
+proof fn judge_end(home: Home, stops: [Size], moves: [Move], layout: [Size?]) {
+  require is_layout_after(home, stops, moves, layout), is_safe_at_rest(home, layout)
+  claim safety.is_safe_step(home, stops, moves, moves.size)
 }
 
-proof fn allowed_move_ends_safely(home: Home, layout: [Size], move: Move) {
+proof fn allowed_move_ends_safely(home: Home, layout: [Size?], move: Move) {
   require is_safe_at_rest(home, layout), is_allowed(home, layout, move)
   claim is_safe_at_rest(home, layout.with_item_at(move.instance, move.to))
 }

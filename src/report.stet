@@ -117,6 +117,7 @@ fn summary(home: Home, verdict: Verdict, unplaced: [Text]) -> Text {
   match verdict {
     :valid(plan) => "{plan.moves.size.with_noun("move")}, copying {megabytes(plan.data_mb)}"
     :rejected(_) if not unplaced.is_empty() => "couldn't place {unplaced.join(", ")}"
+    :rejected(:bad_stop(_)) => "makes a stop that isn't allowed"
     :rejected(:bad_move(step, move, objection)) =>
       "unsafe at step {step + 1}: {bad_move(home, move, objection)}"
     :rejected(:left_behind(left)) => "leaves {names(home, left).join(", ")} behind"

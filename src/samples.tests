@@ -1,5 +1,5 @@
 // Short ways to write machines, services and moves in tests.
-import ./home { Instance, Machine, Megabytes, Move }
+import ./home { Instance, Machine, Megabytes, Move, StopCost }
 
 // Returns machines named a, b, c and so on, with this much memory and no devices.
 pub fn machines(memory_mb: [Megabytes]) -> List<Machine> {
@@ -21,6 +21,10 @@ pub fn instance(
   var devices = List<Text>()
   if device is some(name) { devices.push(name) }
   Instance { service, memory_mb, data_mb, devices, host }
+}
+
+pub fn spare(one: Instance, stop_cost: StopCost, min_copies: Size = 0) -> Instance {
+  Instance { ..one, stop_cost, min_copies }
 }
 
 pub fn move(index: Size, from: Size, to: Size) -> Move { Move { instance: index, from, to } }

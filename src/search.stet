@@ -41,7 +41,7 @@ type Search {
 // Each stage gives up once it has considered `limit` moves.
 pub fn find_moves(puzzle: Puzzle, limit: Int) -> Findings {
   target = packing.best_layout(puzzle, limit)
-  stranded = puzzle.stranded(puzzle.home.starting_layout())
+  stranded = puzzle.stranded(puzzle.home.starting_layout([]))
   score = Score(stranded.size, Effort {})
   var best = Findings { moves: [], stranded, score, floor: target.floor }
   for strategy in Strategy.all {
@@ -54,7 +54,7 @@ pub fn find_moves(puzzle: Puzzle, limit: Int) -> Findings {
 }
 
 fn Search.run(edit self, puzzle: Puzzle, limit: Int) {
-  var next = Visit { layout: puzzle.home.starting_layout(), spent: Effort {}, arrival: none }
+  var next = Visit { layout: puzzle.home.starting_layout([]), spent: Effort {}, arrival: none }
   var considered = 0
   while considered < limit and not @is_done() {
     considered += @visit(puzzle, next)
@@ -157,11 +157,11 @@ fn Search.moves_to(self, visit: Size) -> List<Move> {
 }
 
 // The machine that's leaving is a destination too, since a service can wait there.
-fn safe_moves(puzzle: Puzzle, layout: [Size]) -> List<Move> {
+fn safe_moves(puzzle: Puzzle, layout: [Size?]) -> List<Move> {
   free = puzzle.free_memory(layout)
   var moves = List<Move>()
   for index, piece in puzzle.pieces {
-    from = layout[index]
+    from = layout[index] else continue
     for to in piece.hosts {
       has_room = puzzle.home.instances[index].memory_mb <= free[to]
       if to != from and has_room and piece.siblings.all(sibling => layout[sibling] != to) {

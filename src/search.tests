@@ -56,7 +56,7 @@ fn compare_with_model(start: Home, leaving: Size = 0) -> Findings {
   expect Optimum { stranded: found.stranded.size, data_mb: effort.data_mb, moves: effort.moves }
     == model.optimum(start, leaving)
   if found.stranded.is_empty() {
-    expect replay.replay(start, leaving, found.moves).data_mb == effort.data_mb
+    expect replay.replay(start, leaving, [], found.moves).data_mb == effort.data_mb
   }
 
   found
@@ -197,7 +197,8 @@ test "a household of three machines that has a plan gets one, and the matter is 
   for seed in 0..200 {
     known = drawn.household_job(u64(seed))
     found = find_moves(Puzzle(known.job.home, known.job.leaving), plenty)
-    expect replay.replay(known.job.home, known.job.leaving, found.moves).data_mb <= known.data_mb
+    expect replay.replay(known.job.home, known.job.leaving, [], found.moves).data_mb
+      <= known.data_mb
     expect found.is_best()
   }
 }

@@ -1,16 +1,22 @@
-// Why there's no plan if a service has more copies than there are machines for it.
+// Why there's no plan if a service has more copies that must run than there are machines for it.
 part of puzzle
 
-// Each copy ends on a different one of the destinations.
-proof fn plan_needs_enough_machines(home: Home, leaving: Size, index: Size, moves: [Move]) {
-  require index < home.instances.size, safety.is_valid(home, moves, leaving)
+// Each running copy ends on a different one of the destinations.
+proof fn plan_needs_enough_machines(
+  home: Home,
+  leaving: Size,
+  index: Size,
+  stops: [Size],
+  moves: [Move],
+) {
+  require index < home.instances.size, safety.is_valid(home, stops, moves, leaving)
   claim has_enough_machines(home, leaving, index)
 
-  all = other_copies(home, index, home.instances.size) + [Int(index)]
+  all = range_list(0, home.instances.size).filter(at => is_running_copy(home, stops, index, at))
   prove every at in all {
     destinations(home, leaving, index).has(safety.host_after(home, moves, at))
   } by {
-    ends_on_a_destination(home, leaving, index, moves, at)
+    ends_on_a_destination(home, leaving, index, stops, moves, at)
   }
 
   // No copy is counted twice, and no two end on the same machine.
@@ -22,29 +28,47 @@ proof fn plan_needs_enough_machines(home: Home, leaving: Size, index: Size, move
       }
     }
   } by {
-    end_apart(home, leaving, moves, index, one, other)
+    end_apart(home, leaving, stops, moves, index, one, other)
   }
 
   pigeonhole(all, at => safety.host_after(home, moves, at), destinations(home, leaving, index))
 }
 
-spec fn is_copy(home: Home, index: Size, at: Int) -> Bool {
+spec fn is_running_copy(home: Home, stops: [Size], index: Size, at: Int) -> Bool {
   index < home.instances.size
     and 0 <= at < home.instances.size
     and home.instances[at].service == home.instances[index].service
+    and not stops.has(at)
 }
 
-proof fn end_apart(home: Home, leaving: Size, moves: [Move], index: Size, one: Int, other: Int) {
-  require safety.is_valid(home, moves, leaving)
-  require is_copy(home, index, one), is_copy(home, index, other), one != other
+proof fn end_apart(
+  home: Home,
+  leaving: Size,
+  stops: [Size],
+  moves: [Move],
+  index: Size,
+  one: Int,
+  other: Int,
+) {
+  require safety.is_valid(home, stops, moves, leaving)
+  require is_running_copy(home, stops, index, one),
+    is_running_copy(home, stops, index, other),
+    one != other
   claim safety.host_after(home, moves, one) != safety.host_after(home, moves, other)
 
   host = safety.host_after(home, moves, one)
-  prove safety.occupies(home, moves, moves.size, one, host)
+  prove safety.occupies(home, stops, moves, moves.size, one, host)
 }
 
-proof fn ends_on_a_destination(home: Home, leaving: Size, index: Size, moves: [Move], at: Int) {
-  require safety.is_valid(home, moves, leaving), is_copy(home, index, at)
+proof fn ends_on_a_destination(
+  home: Home,
+  leaving: Size,
+  index: Size,
+  stops: [Size],
+  moves: [Move],
+  at: Int,
+) {
+  require safety.is_valid(home, stops, moves, leaving), is_running_copy(home, stops, index, at)
   claim destinations(home, leaving, index).has(safety.host_after(home, moves, at))
 
   ends_with_its_devices(home, moves, at)
