@@ -3,7 +3,7 @@
 //
 // This is a branch and bound that gives each instance a machine in turn, hardest to place first.
 import ./home { Layout }
-import ./puzzle { Effort, Puzzle, Score }
+import ./puzzle { Budget, Effort, Puzzle, Score }
 
 // No layout scores below `floor`. That's the same as `score`, unless the limit was reached.
 pub data Packing { layout: Layout, score: Score, floor: Score }
@@ -25,20 +25,28 @@ type Packer {
   reached: Map<(Int, List<Int>), Score> = Map(),
 }
 
+// Finds the best layout of what's left after `stops`. It may miss one that doesn't beat `bar`.
+//
 // Whether any layout empties the machine is asked first, and by itself. That's often plain even
 // when the fewest services to strand is too hard to find.
-pub fn best_layout(puzzle: Puzzle, limit: Int) -> Packing {
-  layout = puzzle.home.starting_layout([])
-  score = Score(puzzle.stranded(layout).size, Effort {})
+pub fn best_layout(puzzle: Puzzle, stops: [Size], bar: Score, edit budget: Budget) -> Packing {
+  layout = puzzle.home.starting_layout(stops)
+  score = Score(puzzle.stranded(layout).size, Effort.of_stopping(puzzle.home, stops))
   start = Packing { layout, score, floor: Score(0, Effort {}) }
-  first = improve(puzzle, start, Score(1, Effort {}), limit)
-  if first.score.stranded == 0 { first } else { improve(puzzle, first, first.score, limit) }
+  first = improve(puzzle, stops, start, min(bar, Score(1, Effort {})), edit budget)
+  if first.score.stranded == 0 or bar.stranded == 0 or first.floor >= bar { return first }
+  improve(puzzle, stops, first, first.score, edit budget)
 }
 
-// Looks for the best layout that scores below `bar`. Gives up once it has tried `limit` partial
-// layouts.
-fn improve(puzzle: Puzzle, known: Packing, bar: Score, limit: Int) -> Packing {
-  layout = puzzle.home.starting_layout([])
+// Looks for the best layout that scores below `bar`. Each partial layout counts toward the limit.
+fn improve(
+  puzzle: Puzzle,
+  stops: [Size],
+  known: Packing,
+  bar: Score,
+  edit budget: Budget,
+) -> Packing {
+  layout = puzzle.home.starting_layout(stops)
   var packer = Packer {
     hosts: layout,
     free: puzzle.free_memory(layout),
@@ -46,26 +54,33 @@ fn improve(puzzle: Puzzle, known: Packing, bar: Score, limit: Int) -> Packing {
     best_layout: known.layout,
     best_score: known.score,
     bar,
-    steps_left: limit,
+    steps_left: budget.limit,
   }
 
-  items = movable_items(puzzle)
+  items = movable_items(puzzle, stops)
   for item in items { packer.lift(puzzle, item.index) }
-  stuck = Score(packer.hosts.count(host => host == puzzle.leaving), Effort {})
+  stuck = Score(
+    packer.hosts.count(host => host == puzzle.leaving),
+    Effort.of_stopping(puzzle.home, stops),
+  )
   packer.pack(puzzle, items, stuck)
+  budget.spent += budget.limit - packer.steps_left
   floor = if packer.has_given_up { max(known.floor, stuck) } else { packer.score_to_beat() }
   Packing { layout: packer.best_layout, score: packer.best_score, floor }
 }
 
 fn Packer.score_to_beat(self) -> Score { min(@best_score, @bar) }
 
-fn movable_items(puzzle: Puzzle) -> List<Item> {
+fn movable_items(puzzle: Puzzle, stops: [Size]) -> List<Item> {
   instances = puzzle.home.instances
-  spare_mb = puzzle.free_memory(puzzle.home.starting_layout([])).sum()
+  spare_mb = puzzle.free_memory(puzzle.home.starting_layout(stops)).sum()
   var items = List<Item>()
   for index, piece in puzzle.pieces {
+    if stops.has(index) { continue }
     start = instances[index].host
-    is_stuck = start == puzzle.leaving and puzzle.obstacle(index) is not :no_room
+    is_stuck = start == puzzle.leaving
+      and spare_machines(puzzle, index) < 0
+      and not piece.siblings.any(sibling => stops.has(sibling))
 
     // Moves never change the total of free memory, so what needs more than that can never move.
     if is_stuck or instances[index].memory_mb > spare_mb or piece.hosts == [start] { continue }
@@ -78,7 +93,7 @@ fn movable_items(puzzle: Puzzle) -> List<Item> {
   // need. The name keeps a service's copies together, which `is_repeat` relies on.
   items.sort_by(
     item => (
-      has_choice(puzzle, item.index),
+      spare_machines(puzzle, item.index) > 0,
       puzzle.pieces[item.index].hosts.size,
       -Int(instances[item.index].memory_mb),
       instances[item.index].service[..],
@@ -100,10 +115,12 @@ fn movable_items(puzzle: Puzzle) -> List<Item> {
   items
 }
 
-// Returns true if the service has fewer copies than there will be machines that can run it.
-fn has_choice(puzzle: Puzzle, index: Size) -> Bool {
+// Returns how many more machines will be able to run the service than it has copies. That's at
+// least
+// -1, since each copy began on a machine of its own.
+fn spare_machines(puzzle: Puzzle, index: Size) -> Int {
   piece = puzzle.pieces[index]
-  piece.siblings.size + 1 < piece.hosts.count(host => host != puzzle.leaving)
+  piece.hosts.count(host => host != puzzle.leaving) - (piece.siblings.size + 1)
 }
 
 // Tries each way to place the items. `score` is for the instances that are placed already.

@@ -3,7 +3,12 @@ import ./home { Home }
 import ./model
 import ./samples { instance, machines }
 
-fn pack_first(start: Home) -> Packing { best_layout(Puzzle(start, 0), 1_000_000) }
+fn pack(puzzle: Puzzle, limit: Int) -> Packing {
+  var budget = Budget { limit }
+  best_layout(puzzle, [], Score.worst(), edit budget)
+}
+
+fn pack_first(start: Home) -> Packing { pack(Puzzle(start, 0), 1_000_000) }
 
 test "it makes room by moving the service with less data" {
   start = Home.new(machines([4, 4, 4]), [
@@ -12,9 +17,9 @@ test "it makes room by moving the service with less data" {
     instance("light", 2, 2, 5),
   ])
 
-  score = Score(0, Effort { data_mb: 6, moves: 2 })
+  score = Score(0, Effort { data_mb: 6, steps: 2 })
   expect pack_first(start) == Packing { layout: [2, 1, 1], score, floor: score }
-  expect best_layout(Puzzle(start, 0), 1).floor == Score(0, Effort {})
+  expect pack(Puzzle(start, 0), 1).floor == Score(0, Effort {})
 }
 
 test "it strands one large service and not two small ones" {
@@ -31,10 +36,10 @@ test "a service that's larger than all the free memory stays where it is" {
 }
 
 fn compare_with_model(start: Home, leaving: Size) {
-  packed = best_layout(Puzzle(start, leaving), 1_000_000)
+  packed = pack(Puzzle(start, leaving), 1_000_000)
   plan = model.optimum(start, leaving)
   expect packed.floor == packed.score
-  expect packed.score <= Score(plan.stranded, Effort { data_mb: plan.data_mb, moves: plan.moves })
+  expect packed.score <= Score(plan.stranded, Effort { data_mb: plan.data_mb, steps: plan.moves })
 }
 
 test "no plan of the model's beats the best layout" (seed: u64) {

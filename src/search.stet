@@ -5,10 +5,16 @@
 // stops if it matches that one's score. But it accepts any ending that it comes to.
 import ./home { Instance, Layout, Move }
 import ./packing
-import ./puzzle { Effort, Puzzle, Score }
+import ./puzzle { Budget, Effort, Puzzle, Score }
 
 // The best ending that was found. No ending scores below `floor`.
-pub data Findings { moves: List<Move>, stranded: List<Size>, score: Score, floor: Score }
+pub data Findings {
+  stops: List<Size>,
+  moves: List<Move>,
+  stranded: List<Size>,
+  score: Score,
+  floor: Score,
+}
 
 // Returns false if the search reached its limit before it had ruled out a better ending.
 pub fn Findings.is_best(self) -> Bool { @score <= @floor }
@@ -32,40 +38,62 @@ data Candidate { rank: (Int, Int, Int), arrival: Arrival }
 type Search {
   strategy: Strategy,
   target: packing.Packing,
+  bar: Score,
   best: Findings,
   visits: List<Visit> = [],
   seen: Set<Layout> = Set(),
   waiting: Heap<Candidate> = Heap(),
 }
 
-// Each stage gives up once it has considered `limit` moves.
+// Stops nothing. Each stage gives up once it has considered `limit` moves.
 pub fn find_moves(puzzle: Puzzle, limit: Int) -> Findings {
-  target = packing.best_layout(puzzle, limit)
-  stranded = puzzle.stranded(puzzle.home.starting_layout([]))
-  score = Score(stranded.size, Effort {})
-  var best = Findings { moves: [], stranded, score, floor: target.floor }
+  var budget = Budget { limit }
+  find_moves_after(puzzle, [], Score.worst(), edit budget)
+}
+
+// Looks only at endings that have just these stops, so the floor is only for those. It may miss one
+// that doesn't beat `bar`.
+pub fn find_moves_after(
+  puzzle: Puzzle,
+  stops: [Size],
+  bar: Score,
+  edit budget: Budget,
+) -> Findings {
+  target = packing.best_layout(puzzle, stops, bar, edit budget)
+  start = Visit {
+    layout: puzzle.home.starting_layout(stops),
+    spent: Effort.of_stopping(puzzle.home, stops),
+    arrival: none,
+  }
+
+  stranded = puzzle.stranded(start.layout)
+  score = Score(stranded.size, start.spent)
+  var best = Findings { stops, moves: [], stranded, score, floor: target.floor }
   for strategy in Strategy.all {
-    var search = Search { strategy, target, best }
-    search.run(puzzle, limit)
+    var search = Search { strategy, target, bar, best }
+    search.run(puzzle, start, edit budget)
     best = search.best
   }
 
   best
 }
 
-fn Search.run(edit self, puzzle: Puzzle, limit: Int) {
-  var next = Visit { layout: puzzle.home.starting_layout([]), spent: Effort {}, arrival: none }
-  var considered = 0
-  while considered < limit and not @is_done() {
-    considered += @visit(puzzle, next)
+fn Search.run(edit self, puzzle: Puzzle, start: Visit, edit budget: Budget) {
+  var next = start
+  spent_before = budget.spent
+  while budget.spent - spent_before < budget.limit and not @is_done() {
+    budget.spent += @visit(puzzle, next)
     next = @next_visit(puzzle) else {
-      if @strategy is :thorough { @best.floor = @best.score }
+      if @strategy is :thorough { @best.floor = @score_to_beat() }
       return
     }
   }
 }
 
+fn Search.score_to_beat(self) -> Score { min(@best.score, @bar) }
+
 fn Search.is_done(self) -> Bool {
+  if @best.floor >= @bar { return true }
   match @strategy {
     :greedy => @best.score.stranded <= @target.score.stranded
     :thorough => @best.is_best()
@@ -81,7 +109,7 @@ fn Search.visit(edit self, puzzle: Puzzle, visit: Visit) -> Int {
   stranded = puzzle.stranded(visit.layout)
   score = Score(stranded.size, visit.spent)
   if score < @best.score and stranded.all(index => puzzle.pieces[index].may_stay) {
-    @best = Findings { moves: @moves_to(parent), stranded, score, floor: @best.floor }
+    @best = Findings { ..@best, moves: @moves_to(parent), stranded, score }
   }
 
   // Whatever is still on the machine has to move at least once more.
@@ -90,7 +118,7 @@ fn Search.visit(edit self, puzzle: Puzzle, visit: Visit) -> Int {
     least = least.plus(Effort.of_moving(puzzle.home.instances[index]))
   }
 
-  if Score(0, least) >= @best.score { return 0 }
+  if Score(0, least) >= @score_to_beat() { return 0 }
 
   var distance = Distance {}
   for index, instance in puzzle.home.instances {
@@ -115,8 +143,8 @@ fn Search.visit(edit self, puzzle: Puzzle, visit: Visit) -> Int {
 fn Strategy.rank(self, spent: Effort, left: Distance) -> (Int, Int, Int) {
   total = spent.plus(left.effort)
   match self {
-    :greedy => (left.effort.moves, left.memory_mb, total.data_mb)
-    :thorough => (total.data_mb, total.moves, left.effort.moves)
+    :greedy => (left.effort.steps, left.memory_mb, total.data_mb)
+    :thorough => (total.data_mb, total.steps, left.effort.steps)
   }
 }
 

@@ -2,7 +2,7 @@ import ./drawn
 import ./home { Home }
 import ./model { Optimum }
 import ./replay
-import ./samples { instance, machines, move }
+import ./samples { instance, machines, move, spare }
 
 const plenty = 1_000_000
 
@@ -48,12 +48,33 @@ test "a search that reaches its limit says so" {
   expect found.stranded == [0] and not found.is_best()
 }
 
+test "the room that a stop makes is used, and the stop is paid for" {
+  start = Home.new(machines([4, 4]), [
+    instance("wiki", 3, 0, 700),
+    spare(instance("dns", 1, 0), 2, 1),
+    spare(instance("dns", 1, 1), 2, 1),
+    spare(instance("games", 3, 1), 9),
+  ])
+
+  var budget = Budget { limit: plenty }
+  found = find_moves_after(Puzzle(start, 0), [2, 3], Score.worst(), edit budget)
+  expect replay.replay(start, 0, found.stops, found.moves).stops == [2, 3]
+  expect found.score == Score(0, Effort { stop_cost: 11, data_mb: 701, steps: 4 })
+  expect found.is_best()
+}
+
+test "a search that can't beat its bar says no more than that" {
+  var budget = Budget { limit: plenty }
+  bar = Score(0, Effort { data_mb: 3, steps: 9 })
+  expect find_moves_after(Puzzle(needs_a_detour(), 0), [], bar, edit budget).floor == bar
+}
+
 // Returns what was found, once it has been compared with the model.
 fn compare_with_model(start: Home, leaving: Size = 0) -> Findings {
   found = find_moves(Puzzle(start, leaving), plenty)
   effort = found.score.effort
   expect found.is_best()
-  expect Optimum { stranded: found.stranded.size, data_mb: effort.data_mb, moves: effort.moves }
+  expect Optimum { stranded: found.stranded.size, data_mb: effort.data_mb, moves: effort.steps }
     == model.optimum(start, leaving)
   if found.stranded.is_empty() {
     expect replay.replay(start, leaving, [], found.moves).data_mb == effort.data_mb
@@ -152,7 +173,7 @@ test "a search that's cut short claims no more than is true" {
   for seed in 0..300 {
     start = model.tight_home(u64(seed))
     optimum = model.optimum(start, 0)
-    truth = Score(optimum.stranded, Effort { data_mb: optimum.data_mb, moves: optimum.moves })
+    truth = Score(optimum.stranded, Effort { data_mb: optimum.data_mb, steps: optimum.moves })
     for limit in [1, 3, 10, 30, 100] {
       found = find_moves(Puzzle(start, 0), limit)
       expect found.floor <= truth <= found.score
@@ -171,7 +192,7 @@ test "thirty small services don't hide a detour" {
 
   for number in 0..30 { instances.push(instance("small{number}", 1, number % 3)) }
   found = empty_first(Home.new(three, instances))
-  expect found.score == Score(0, Effort { data_mb: 4 * 5000 + 10, moves: 4 + 10 })
+  expect found.score == Score(0, Effort { data_mb: 4 * 5000 + 10, steps: 4 + 10 })
 }
 
 test "larger services don't take the room that small ones with two copies need" {
@@ -188,7 +209,7 @@ test "larger services don't take the room that small ones with two copies need" 
   }
 
   found = empty_first(Home.new(machines([16_384, 16_384, 16_384]), instances))
-  expect found.score == Score(0, Effort { data_mb: 40, moves: 40 })
+  expect found.score == Score(0, Effort { data_mb: 40, steps: 40 })
   expect found.is_best()
 }
 
