@@ -1,19 +1,26 @@
 // Finds the best layout to end on, without asking whether safe moves can reach it. No plan can beat
 // that layout's score, so it tells the search both where to head and when to stop.
 //
-// This is a branch and bound that gives each instance a machine in turn, hardest to place first.
+// This is a branch and bound that gives each instance a machine in turn, or stops it, hardest to
+// place first.
 import ./home { Layout }
-import ./puzzle { Budget, Effort, Puzzle, Score }
+import ./puzzle { Budget, Effort, Puzzle, Score, StopChoices }
+import ./tradeoffs { Tradeoffs }
 
 // No layout scores below `floor`. That's the same as `score`, unless the limit was reached.
 pub data Packing { layout: Layout, score: Score, floor: Score }
 
-// An instance that may end on any of `choices`. The other fields are totals for this instance and
-// those after it: their memory, and the effort of moving the ones that have to move.
-data Item { index: Size, choices: List<Size>, rest_mb: Int = 0, rest_effort: Effort = Effort {} }
+// An instance that may end on any of `choices`. `rest[n]` is what this instance and those after it
+// would take if the machines that stay were one, once n of its service's copies have stopped.
+data Item { index: Size, choices: List<Size>, is_optional: Bool, rest: List<Tradeoffs> = [] }
+
+fn Item.may_stop(self, puzzle: Puzzle, stopped_copies: Int) -> Bool {
+  @is_optional and stopped_copies < puzzle.spare_copies(@index)
+}
 
 type Packer {
   hosts: Layout,  // An instance has none until it's been given a machine.
+  is_stopped: List<Bool>,
   free: List<Int>,
   spare: List<Int>,  // What would be free if the instances with no machine stayed where they began.
   best_layout: Layout,
@@ -29,9 +36,9 @@ type Packer {
 //
 // Whether any layout empties the machine is asked first, and by itself. That's often plain even
 // when the fewest services to strand is too hard to find.
-pub fn best_layout(puzzle: Puzzle, stops: [Size], bar: Score, edit budget: Budget) -> Packing {
-  layout = puzzle.home.starting_layout(stops)
-  score = Score(puzzle.stranded(layout).size, Effort.of_stopping(puzzle.home, stops))
+pub fn best_layout(puzzle: Puzzle, stops: StopChoices, bar: Score, edit budget: Budget) -> Packing {
+  layout = puzzle.home.starting_layout(stops.certain)
+  score = Score(puzzle.stranded(layout).size, Effort.of_stopping(puzzle.home, stops.certain))
   start = Packing { layout, score, floor: Score(0, Effort {}) }
   first = improve(puzzle, stops, start, min(bar, Score(1, Effort {})), edit budget)
   if first.score.stranded == 0 or bar.stranded == 0 or first.floor >= bar { return first }
@@ -41,14 +48,15 @@ pub fn best_layout(puzzle: Puzzle, stops: [Size], bar: Score, edit budget: Budge
 // Looks for the best layout that scores below `bar`. Each partial layout counts toward the limit.
 fn improve(
   puzzle: Puzzle,
-  stops: [Size],
+  stops: StopChoices,
   known: Packing,
   bar: Score,
   edit budget: Budget,
 ) -> Packing {
-  layout = puzzle.home.starting_layout(stops)
+  layout = puzzle.home.starting_layout(stops.certain)
   var packer = Packer {
     hosts: layout,
+    is_stopped: layout.map(host => host is none),
     free: puzzle.free_memory(layout),
     spare: puzzle.free_memory(layout),
     best_layout: known.layout,
@@ -57,11 +65,12 @@ fn improve(
     steps_left: budget.limit,
   }
 
-  items = movable_items(puzzle, stops)
+  var items = movable_items(puzzle, stops)
+  add_tradeoffs(puzzle, stops, edit items, edit budget)
   for item in items { packer.lift(puzzle, item.index) }
   stuck = Score(
     packer.hosts.count(host => host == puzzle.leaving),
-    Effort.of_stopping(puzzle.home, stops),
+    Effort.of_stopping(puzzle.home, stops.certain),
   )
   packer.pack(puzzle, items, stuck)
   budget.spent += budget.limit - packer.steps_left
@@ -71,22 +80,25 @@ fn improve(
 
 fn Packer.score_to_beat(self) -> Score { min(@best_score, @bar) }
 
-fn movable_items(puzzle: Puzzle, stops: [Size]) -> List<Item> {
+fn movable_items(puzzle: Puzzle, stops: StopChoices) -> List<Item> {
   instances = puzzle.home.instances
-  spare_mb = puzzle.free_memory(puzzle.home.starting_layout(stops)).sum()
+  emptiest = puzzle.home.starting_layout(stops.certain + stops.optional)
+  spare_mb = puzzle.free_memory(emptiest).sum()
   var items = List<Item>()
   for index, piece in puzzle.pieces {
-    if stops.has(index) { continue }
+    if stops.certain.has(index) { continue }
+    is_optional = emptiest[index] is none
     start = instances[index].host
     is_stuck = start == puzzle.leaving
       and spare_machines(puzzle, index) < 0
-      and not piece.siblings.any(sibling => stops.has(sibling))
+      and piece.siblings.all(sibling => emptiest[sibling] is not none)
 
     // Moves never change the total of free memory, so what needs more than that can never move.
-    if is_stuck or instances[index].memory_mb > spare_mb or piece.hosts == [start] { continue }
+    is_fixed = is_stuck or instances[index].memory_mb > spare_mb or piece.hosts == [start]
+    if is_fixed and not is_optional { continue }
 
     choices = piece.hosts.filter(host => host != puzzle.leaving or piece.may_stay)
-    items.push(Item { index, choices })
+    items.push(Item { index, choices, is_optional })
   }
 
   // Services with no choice go first, however small, or the rest would take the room that they
@@ -100,19 +112,49 @@ fn movable_items(puzzle: Puzzle, stops: [Size]) -> List<Item> {
     )
   )
 
-  var rest_mb = 0, rest_effort = Effort {}
-  for at in reverse 0..items.size {
-    instance = instances[items[at].index]
-    rest_mb += instance.memory_mb
-    if instance.host == puzzle.leaving {
-      rest_effort = rest_effort.plus(Effort.of_moving(instance))
-    }
+  items
+}
 
-    items[at].rest_mb = rest_mb
-    items[at].rest_effort = rest_effort
+// Fills in each item's `rest`, keeping no more tradeoffs in all than about the limit.
+fn add_tradeoffs(puzzle: Puzzle, stops: StopChoices, edit items: List<Item>, edit budget: Budget) {
+  instances = puzzle.home.instances
+  lists = items.sum(item => puzzle.spare_copies(item.index) + 1)
+  for at in reverse 0..items.size {
+    index = items[at].index
+    instance = instances[index]
+    moving = if instance.host == puzzle.leaving { Effort.of_moving(instance) } else { Effort {} }
+    for stopped in 0..=puzzle.spare_copies(index) {
+      var rest =
+        tradeoffs_after(puzzle, stops, items[at..], stopped).plus(instance.memory_mb, moving)
+      if items[at].may_stop(puzzle, stopped) {
+        without = tradeoffs_after(puzzle, stops, items[at..], stopped + 1)
+          .plus(0, Effort.of_stopping(puzzle.home, [index]))
+        rest = rest.merged(without, budget.limit.ceil_div(lists))
+      }
+
+      budget.spent += rest.count()
+      items[at].rest.push(rest)
+    }
+  }
+}
+
+// Returns the tradeoffs for the items after the first, once this many of its service's copies have
+// stopped.
+fn tradeoffs_after(puzzle: Puzzle, stops: StopChoices, items: [Item], stopped: Int) -> Tradeoffs {
+  index = items[0].index
+  if items.get(1) is some(next) and puzzle.pieces[index].siblings.has(next.index) {
+    return next.rest[stopped]
   }
 
-  items
+  later = match items.get(1) {
+    some(next) => next.rest[puzzle.copies_among(stops.certain, next.index)]
+    none => Tradeoffs()
+  }
+
+  // A service with too many copies for the machines can't avoid the cost of a stop.
+  owes_a_stop =
+    stopped == 0 and spare_machines(puzzle, index) < 0 and puzzle.spare_copies(index) > 0
+  if owes_a_stop { later.plus(0, Effort.of_stopping(puzzle.home, [index])) } else { later }
 }
 
 // Returns how many more machines will be able to run the service than it has copies. That's at
@@ -134,7 +176,8 @@ fn Packer.pack(edit self, puzzle: Puzzle, items: [Item], score: Score) {
     return
   }
 
-  if not @could_improve(puzzle, items, score) { return }
+  least = @least_score(puzzle, items, score)
+  if least >= @score_to_beat() { return }
   if @steps_left == 0 {
     @has_given_up = true
     return
@@ -143,6 +186,29 @@ fn Packer.pack(edit self, puzzle: Puzzle, items: [Item], score: Score) {
   @steps_left -= 1
   if @is_repeat(puzzle, items, score) { return }
 
+  if not item.may_stop(puzzle, @stopped_copies(puzzle, item.index)) {
+    return @pack_running(puzzle, items, score)
+  }
+
+  // Stop it first if that's what the best tradeoff does.
+  stopped = Score(score.stranded, score.effort.plus(Effort.of_stopping(puzzle.home, [item.index])))
+  @is_stopped[item.index] = true
+  stops_first = @least_score(puzzle, items[1..], stopped) <= least
+  for stops in [stops_first, not stops_first] {
+    @is_stopped[item.index] = stops
+    if stops { @pack(puzzle, items[1..], stopped) } else { @pack_running(puzzle, items, score) }
+  }
+
+  @is_stopped[item.index] = false
+}
+
+fn Packer.stopped_copies(self, puzzle: Puzzle, index: Size) -> Int {
+  puzzle.pieces[index].siblings.count(sibling => @is_stopped[sibling])
+}
+
+// Tries each machine for the first item.
+fn Packer.pack_running(edit self, puzzle: Puzzle, items: [Item], score: Score) {
+  item = items[0]
   instance = puzzle.home.instances[item.index]
 
   // A good layout prunes the rest, so start with the choices that displace nothing.
@@ -176,35 +242,41 @@ fn Packer.lift(edit self, puzzle: Puzzle, index: Size) {
   @spare[instance.host] -= instance.memory_mb
 }
 
-// Returns false only if no way of placing the items can beat both the bar and the best layout so
-// far.
-fn Packer.could_improve(self, puzzle: Puzzle, items: [Item], score: Score) -> Bool {
-  var excess_mb = items[0].rest_mb - (@free.sum() - @free[puzzle.leaving])
-  var stranded = score.stranded
-  if excess_mb > 0 {
-    // What doesn't fit has to stay behind, and it takes the fewest services if they're the largest.
-    sizes = items
-      .filter_map(item => if puzzle.pieces[item.index].may_stay {
-        puzzle.home.instances[item.index].memory_mb
-      } else {
-        none
-      })
-      .sorted()
-    for _, size in reverse sizes {
-      if excess_mb <= 0 { break }
-      excess_mb -= size
-      stranded += 1
-    }
+// No way of placing the items scores below this.
+fn Packer.least_score(self, puzzle: Puzzle, items: [Item], score: Score) -> Score {
+  first = items.first() else return score
+  rest = first.rest[@stopped_copies(puzzle, first.index)]
+  room_mb = @free.sum() - @free[puzzle.leaving]
+  if rest.least_effort(room_mb) is some(effort) {
+    return Score(score.stranded, score.effort.plus(effort))
   }
 
-  excess_mb <= 0 and Score(stranded, score.effort.plus(items[0].rest_effort)) < @score_to_beat()
+  var excess_mb = rest.least_memory() - room_mb, stranded = score.stranded
+
+  // What doesn't fit has to stay behind, and it takes the fewest services if they're the largest.
+  sizes = items
+    .filter_map(item => if puzzle.pieces[item.index].may_stay {
+      puzzle.home.instances[item.index].memory_mb
+    } else {
+      none
+    })
+    .sorted()
+  for _, size in reverse sizes {
+    if excess_mb <= 0 { break }
+    excess_mb -= size
+    stranded += 1
+  }
+
+  if excess_mb <= 0 { Score(stranded, Effort {}) } else { Score.worst() }
 }
 
 // Returns true if these items have been tried with the same free memory, from a score that was no
 // worse. Otherwise it records this try.
 fn Packer.is_repeat(edit self, puzzle: Puzzle, items: [Item], score: Score) -> Bool {
   // Between two copies of a service, it also matters where the earlier one went.
-  if puzzle.pieces[items[0].index].siblings.any(sibling => @hosts[sibling] is not none) {
+  if puzzle.pieces[items[0].index].siblings.any(
+    sibling => @hosts[sibling] is not none or @is_stopped[sibling]
+  ) {
     return false
   }
 

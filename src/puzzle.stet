@@ -50,6 +50,9 @@ pub fn Score.worst() -> Score { Score(Int.max_value(), Effort {}) }
 // Each stage of a search gives up once it has considered `limit` moves. `spent` adds up the stages.
 pub data Budget { limit: Int, spent: Int = 0 }
 
+// The sets of stops that have all of `certain`, and whichever of `optional` can be spared as well.
+pub data StopChoices { certain: List<Size> = [], optional: List<Size> = [] }
+
 // `hosts` are the machines that pass the device filter. `siblings` are the service's other copies.
 // `may_stay` is true if the service began on the machine that's leaving, since no other service
 // should be reported as stranded there.
@@ -157,6 +160,16 @@ pub fn Puzzle.obstacle(self, index: Size) -> Obstacle {
 fn Puzzle.copies_needed(self, index: Size) -> Int {
   instance = @home.instances[index]
   if instance.stop_cost is none { 1 + @pieces[index].siblings.size } else { instance.min_copies }
+}
+
+// Returns how many copies of the instance's service may stop.
+pub fn Puzzle.spare_copies(self, index: Size) -> Int {
+  1 + @pieces[index].siblings.size - @copies_needed(index)
+}
+
+// Returns how many other copies of the instance's service are among these.
+pub fn Puzzle.copies_among(self, instances: [Size], index: Size) -> Int {
+  @pieces[index].siblings.count(sibling => instances.has(sibling))
 }
 
 // The machines that stay and have the instance's devices.

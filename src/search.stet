@@ -5,7 +5,7 @@
 // stops if it matches that one's score. But it accepts any ending that it comes to.
 import ./home { Instance, Layout, Move }
 import ./packing
-import ./puzzle { Budget, Effort, Puzzle, Score }
+import ./puzzle { Budget, Effort, Puzzle, Score, StopChoices }
 
 // The best ending that was found. No ending scores below `floor`.
 pub data Findings {
@@ -59,7 +59,7 @@ pub fn find_moves_after(
   bar: Score,
   edit budget: Budget,
 ) -> Findings {
-  target = packing.best_layout(puzzle, stops, bar, edit budget)
+  target = packing.best_layout(puzzle, StopChoices { certain: stops }, bar, edit budget)
   start = Visit {
     layout: puzzle.home.starting_layout(stops),
     spent: Effort.of_stopping(puzzle.home, stops),
