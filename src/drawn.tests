@@ -65,6 +65,33 @@ pub fn varied_job(seed: u64) -> Job {
   Job { home: Home.new(machines, instances), leaving }
 }
 
+// Lets about half of the services stop, with costs that often tie. In half of the homes, it also
+// takes away some of the free memory.
+pub fn with_spares(job: Job, seed: u64) -> Job {
+  var rng = random.new(~seed)
+  var machines = copy job.home.machines
+  var instances = copy job.home.instances
+  unit = [1, 1, 700, 1_073_741_823][rng.below(4)]
+  for name in Set.of(job.home.instances.map(one => one.service)) {
+    copies = instances.count(one => one.service == name)
+    if rng.below(copies + 1) == 0 { continue }
+    stop_cost = unit * (1 + rng.below(4))
+    min_copies = if rng.below(8) == 0 { copies } else { rng.below(copies) }
+    for edit one in instances {
+      if one.service == name { one = Instance { ..one, stop_cost, min_copies } }
+    }
+  }
+
+  if rng.below(2) == 0 {
+    for at, edit machine in machines {
+      free_mb = machine.memory_mb - model.memory_used(job.home, instances.map(one => one.host), at)
+      if at != job.leaving { machine.memory_mb -= u32(rng.below(free_mb + 1)) }
+    }
+  }
+
+  Job { ..job, home: Home.new(machines, instances) }
+}
+
 // A job that can be done, by a plan that copies `data_mb`.
 pub data Solvable { job: Job, data_mb: Int }
 

@@ -292,7 +292,7 @@ fn check_stranded(job: Job, printout: Printout) {
 
     // Any other reason says that this one has nowhere to go, however the others are placed.
     expect endings.all(
-      hosts => not suitable.any(to => model.can_arrive(job.home, hosts, listed, to))
+      ((rest, hosts)) => not suitable.any(to => model.can_arrive(rest, hosts, listed, to))
     )
   }
 }
@@ -320,7 +320,7 @@ fn check_job(job: Job, limit: Limit? = none) -> Printout {
       expect printout.footer == "The search reached its limit, so a cheaper plan may exist."
     } else {
       expect printout.footer == ""
-      expect (followed.data_mb, followed.moves.size) == (optimum.data_mb, optimum.moves)
+      expect (followed.data_mb, followed.moves.size) == (optimum.data_mb, optimum.steps)
     }
 
     return printout

@@ -4,9 +4,9 @@ import random
 import ./home { Home, Instance, Machine }
 import ./samples { machines }
 
-// The fewest services that can be left on the machine, and the least data and then moves that it
-// takes to leave none.
-pub data Optimum { stranded: Int, data_mb: Int, moves: Int }
+// The fewest services that can be left on the machine, and the least cost of stops, then data and
+// then steps that it takes to leave none.
+pub data Optimum { stranded: Int, stop_cost: Int = 0, data_mb: Int, steps: Int }
 
 // Returns every layout that safe moves can lead to, with the least data and then moves it takes.
 fn reachable(home: Home) -> Map<List<Size>, (Int, Int)> {
@@ -32,27 +32,62 @@ fn reachable(home: Home) -> Map<List<Size>, (Int, Int)> {
   costs
 }
 
+// What's left of a home after some stops.
+data Remainder { home: Home, stop_cost: Int, stops: Int }
+
+// Tries every set of instances, and keeps those that may stop.
+fn remainders(home: Home) -> List<Remainder> {
+  var all: List<Remainder> = [Remainder { home, stop_cost: 0, stops: 0 }]
+  for instance in home.instances {
+    for before in copy all {
+      if not can_stop(before.home, instance) { continue }
+      all.push(Remainder {
+        home: without(before.home, instance),
+        stop_cost: before.stop_cost + (instance.stop_cost else panic("it can stop")),
+        stops: before.stops + 1,
+      })
+    }
+  }
+
+  all
+}
+
+pub fn can_stop(home: Home, instance: Instance) -> Bool {
+  instance.stop_cost is not none
+    and home.instances.count(other => other.service == instance.service) > instance.min_copies
+}
+
+pub fn without(home: Home, instance: Instance) -> Home {
+  Home.new(home.machines, home.instances.filter(other => other != instance))
+}
+
 pub fn optimum(home: Home, leaving: Size) -> Optimum {
   first_there = services_on(home, home.instances.map(instance => instance.host), leaving)
-  var endings = List<(Int, Int, Int)>()
-  for hosts, cost in reachable(home) {
-    left = services_on(home, hosts, leaving)
-    if left.is_empty() {
-      endings.push((0, cost.0, cost.1))
-    } else if left.all(name => first_there.has(name)) {
-      endings.push((left.size, 0, 0))
+  var endings = List<(Int, Int, Int, Int)>()
+  for rest in remainders(home) {
+    for hosts, cost in reachable(rest.home) {
+      left = services_on(rest.home, hosts, leaving)
+      if left.is_empty() {
+        endings.push((0, rest.stop_cost, cost.0, rest.stops + cost.1))
+      } else if left.all(name => first_there.has(name)) {
+        endings.push((left.size, 0, 0, 0))
+      }
     }
   }
 
   best = endings.min() else panic("the start is an ending")
-  Optimum { stranded: best.0, data_mb: best.1, moves: best.2 }
+  Optimum { stranded: best.0, stop_cost: best.1, data_mb: best.2, steps: best.3 }
 }
 
-// Returns the layouts that safe moves can lead to, where just these services are on the machine.
-pub fn layouts_leaving(home: Home, leaving: Size, services: [Text]) -> List<List<Size>> {
-  reachable(home)
-    .keys()
-    .filter(hosts => services_on(home, hosts, leaving).sorted() == services.sorted())
+// Returns the layouts that allowed stops and safe moves can lead to, where just these services are
+// on the machine. Each comes with the home that its stops leave.
+pub fn layouts_leaving(home: Home, leaving: Size, services: [Text]) -> List<(Home, List<Size>)> {
+  remainders(home).flat_map(
+    rest => reachable(rest.home)
+      .keys()
+      .filter(hosts => services_on(rest.home, hosts, leaving).sorted() == services.sorted())
+      .map(hosts => (rest.home, hosts))
+  )
 }
 
 fn services_on(home: Home, hosts: [Size], machine: Int) -> List<Text> {
@@ -73,10 +108,11 @@ pub fn memory_used(home: Home, hosts: [Size], machine: Size) -> Int {
   used
 }
 
-// Returns true if the machines that stay have as much memory between them as all the services need.
+// Returns true if the machines that stay have as much memory between them as the services need,
+// after some stops that are allowed.
 pub fn has_enough_memory(home: Home, leaving: Size) -> Bool {
-  home.instances.sum(instance => Int(instance.memory_mb))
-    <= home.machines.sum(machine => Int(machine.memory_mb)) - home.machines[leaving].memory_mb
+  left_mb = home.machines.sum(machine => Int(machine.memory_mb)) - home.machines[leaving].memory_mb
+  remainders(home).any(rest => rest.home.instances.sum(one => Int(one.memory_mb)) <= left_mb)
 }
 
 pub fn can_arrive(home: Home, hosts: [Size], instance: Instance, to: Size) -> Bool {

@@ -66,7 +66,7 @@ fn compare_with_model(start: Home, leaving: Size) {
   packed = pack(Puzzle(start, leaving), 1_000_000)
   plan = model.optimum(start, leaving)
   expect packed.floor == packed.score
-  expect packed.score <= Score(plan.stranded, Effort { data_mb: plan.data_mb, steps: plan.moves })
+  expect packed.score <= Score(plan.stranded, Effort { data_mb: plan.data_mb, steps: plan.steps })
 }
 
 test "no plan of the model's beats the best layout" (seed: u64) {

@@ -74,7 +74,7 @@ fn compare_with_model(start: Home, leaving: Size = 0) -> Findings {
   found = find_moves(Puzzle(start, leaving), plenty)
   effort = found.score.effort
   expect found.is_best()
-  expect Optimum { stranded: found.stranded.size, data_mb: effort.data_mb, moves: effort.steps }
+  expect Optimum { stranded: found.stranded.size, data_mb: effort.data_mb, steps: effort.steps }
     == model.optimum(start, leaving)
   if found.stranded.is_empty() {
     expect replay.replay(start, leaving, [], found.moves).data_mb == effort.data_mb
@@ -173,7 +173,7 @@ test "a search that's cut short claims no more than is true" {
   for seed in 0..300 {
     start = model.tight_home(u64(seed))
     optimum = model.optimum(start, 0)
-    truth = Score(optimum.stranded, Effort { data_mb: optimum.data_mb, steps: optimum.moves })
+    truth = Score(optimum.stranded, Effort { data_mb: optimum.data_mb, steps: optimum.steps })
     for limit in [1, 3, 10, 30, 100] {
       found = find_moves(Puzzle(start, 0), limit)
       expect found.floor <= truth <= found.score

@@ -1,0 +1,104 @@
+import ./drawn { Job }
+import ./home { Home, Instance }
+import ./model
+import ./replay
+import ./samples { instance, machines, spare }
+
+const plenty = 1_000_000
+
+fn small_jobs(seed: u64) -> List<Job> {
+  [Job { home: model.tight_home(seed), leaving: 0 }, drawn.varied_job(seed)].map(
+    job => drawn.with_spares(job, seed)
+  )
+}
+
+// Returns what's found with plenty of time, once it and what's found with less have been compared
+// with the model.
+fn compare_with_model(job: Job) -> Findings {
+  best = model.optimum(job.home, job.leaving)
+  truth = Score(best.stranded, Effort {
+    stop_cost: best.stop_cost,
+    data_mb: best.data_mb,
+    steps: best.steps,
+  })
+
+  puzzle = Puzzle(job.home, job.leaving)
+  for limit in [1, 3, 10, 30, 100, 300] {
+    hurried = find_steps(puzzle, limit)
+    expect hurried.floor <= truth <= hurried.score and replayed(job, hurried) == hurried.score
+  }
+
+  found = find_steps(puzzle, plenty)
+  expect found.is_best() and found.score == truth and replayed(job, found) == truth
+  found
+}
+
+fn replayed(job: Job, found: Findings) -> Score {
+  plan = replay.replay(job.home, job.leaving, found.stops, found.moves) catch :left_behind(left) {
+    return Score(left.size, Effort {})
+  }
+
+  Score(0, Effort {
+    stop_cost: plan.stop_cost,
+    data_mb: plan.data_mb,
+    steps: plan.stops.size + plan.moves.size,
+  })
+}
+
+test "it agrees with the model on any small home" (seed: u64) {
+  for job in small_jobs(seed) { _ = compare_with_model(job) }
+}
+
+test "it agrees with the model on homes that need each kind of stop" {
+  set_time_limit(120s)
+  var kinds = Map<Text, Int>()
+  for seed in 0..1500 {
+    for job in small_jobs(u64(seed)) {
+      found = compare_with_model(job)
+      stopped = found.stops.map(index => job.home.instances[index])
+      if stopped.is_empty() { continue }
+      if not found.stranded.is_empty() {
+        kinds.increment("dead end")
+        continue
+      }
+
+      if stopped.size >= 2 { kinds.increment("several") }
+      if stopped.any(one => one.host != job.leaving) { kinds.increment("elsewhere") }
+      if stopped.any(one => one.min_copies > 0) { kinds.increment("some copies") }
+      if Set.of(found.moves.map(step => step.instance)).size < found.moves.size {
+        kinds.increment("detour")
+      }
+    }
+  }
+
+  for kind in ["dead end", "several", "elsewhere", "some copies", "detour"] {
+    expect (kinds.get(kind) else 0) >= 5
+  }
+}
+
+// A layout with no stops fits, but y and z can't trade places to reach it.
+fn deadlocked(small_services: Int) -> Home {
+  var three = machines([4010, 5010, 4020])
+  for at in 0..2 { three[at].devices = ["zigbee"] }
+  var instances: List<Instance> = [
+    instance("x", 2000, 0, device: "zigbee"),
+    spare(instance("y", 4000, 1), 900),
+    spare(instance("z", 3000, 2), 500),
+  ]
+
+  for number in 0..small_services {
+    instances.push(spare(instance("small{number}", 1, number % 3), 1))
+  }
+
+  Home.new(three, instances)
+}
+
+test "a stop is made where everything would fit, but can't get there" {
+  found = find_steps(Puzzle(deadlocked(3), 0), plenty)
+  expect found.stops == [2] and found.is_best()
+}
+
+test "a search that can't rule out cheaper stops still drops the needless ones" {
+  found = find_steps(Puzzle(deadlocked(30), 0), 100_000)
+  expect found.stops == [2] and found.stranded.is_empty() and not found.is_best()
+}
