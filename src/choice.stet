@@ -47,7 +47,7 @@ pub fn choose(
   Choice { old_placer, search, winner }
 }
 
-fn judge(home: Home, leaving: Size, stops: [Size], moves: [Move]) -> Verdict {
+pub fn judge(home: Home, leaving: Size, stops: [Size], moves: [Move]) -> Verdict {
   :valid(replay.replay(home, leaving, stops, moves) catch rejection { return :rejected(rejection) })
 }
 

@@ -1,6 +1,6 @@
 // unplug [--limit N] HOME MACHINE
 //
-// Prints an order of service moves that empties one machine.
+// Prints an order of service moves that empties one machine, after any stops that it takes.
 import cli
 import io
 import system
@@ -11,6 +11,7 @@ import ./old_placer { OldPlacer }
 import ./puzzle { Puzzle }
 import ./report
 import ./search
+import ./stopping
 
 type Limit = Int where it >= 1
 
@@ -34,8 +35,15 @@ table Exit    | code: u8 {
 fn plan(home: Home, leaving: Size, limit: Limit) -> (Text, Exit) {
   proposal = OldPlacer.drain(home.machines, home.instances, leaving)
   puzzle = Puzzle(home, leaving)
-  found = search.find_moves(puzzle, limit)
-  chosen = choice.choose(home, leaving, proposal.moves, [], found.moves)
+
+  // No stop can beat a valid plan of the old placer's, so then the search tries none.
+  found = if choice.judge(home, leaving, [], proposal.moves) is :valid(_) {
+    search.find_moves(puzzle, limit)
+  } else {
+    stopping.find_steps(puzzle, limit)
+  }
+
+  chosen = choice.choose(home, leaving, proposal.moves, found.stops, found.moves)
   stranded: List<Size> = match chosen.search {
     :valid(_) => []
     :rejected(:left_behind(left)) => left

@@ -8,7 +8,7 @@ import ./search { Findings }
 
 // Says how each planner did, and then gives the winning plan or the services that are stranded.
 // `unplaced` are the services that the old placer gave up on, and `stranded` are the instances that
-// the replay of the search's moves left behind.
+// the replay of the search's steps left behind.
 pub fn full(
   puzzle: Puzzle,
   unplaced: [Text],
@@ -24,7 +24,13 @@ pub fn full(
     some(winner) => {
       text += steps(winner.planner, winner.plan)
       if not found.is_best() {
-        text += "\nThe search reached its limit, so a cheaper plan may exist.\n"
+        better = if winner.plan.stops.is_empty() {
+          "a cheaper plan"
+        } else {
+          "a plan that stops less or copies less"
+        }
+
+        text += "\nThe search reached its limit, so {better} may exist.\n"
       }
     }
     none => text += no_plan(puzzle, stranded, found)
@@ -40,33 +46,40 @@ table title(planner: Planner) -> Str {
 
 fn steps(planner: Planner, plan: Plan) -> Text {
   leaving = plan.home.machines[plan.leaving].name
-  if plan.moves.is_empty() {
+  if plan.stops.is_empty() and plan.moves.is_empty() {
     return "Nothing runs on {leaving}. It can be unplugged now.\n"
   }
 
-  "To empty {leaving}, follow {title(planner)}'s plan, one move at a time:\n"
+  unit = if plan.stops.is_empty() { "move" } else { "step" }
+  "To empty {leaving}, follow {title(planner)}'s plan, one {unit} at a time:\n"
     + unicode.format_table(step_rows(plan), [:right, :left, :left, :right])
 }
 
-// Lists the moves in order, and marks each one whose service will move again.
+// Lists the stops and then the moves, and marks each move whose service will move again.
 fn step_rows(plan: Plan) -> List<List<Text>> {
-  claim result.size == plan.moves.size
+  claim result.size == plan.stops.size + plan.moves.size
   claim every step, row in result { shows_step(row, plan, step) }
 
   var rows = List<List<Text>>()
-  for step, move in plan.moves {
+  for step, index in plan.stops {
     invariant rows.size == step and every done, row in rows { shows_step(row, plan, done) }
+
+    instance = plan.home.instances[index]
+    rows.push(["{step + 1}.", instance.service, "stop on {plan.home.machines[instance.host].name}"])
+  }
+
+  for at, move in plan.moves {
+    invariant rows.size == plan.stops.size + at
+      and every done, row in rows { shows_step(row, plan, done) }
 
     instance = plan.home.instances[move.instance]
     var row: List<Text> = [
-      "{step + 1}.",
+      "{rows.size + 1}.",
       instance.service,
       route(plan.home, move),
       megabytes(instance.data_mb),
     ]
-    if plan.moves[step + 1..].any(later => later.instance == move.instance) {
-      row.push("temporary")
-    }
+    if plan.moves[at + 1..].any(later => later.instance == move.instance) { row.push("temporary") }
 
     rows.push(row)
   }
@@ -74,14 +87,32 @@ fn step_rows(plan: Plan) -> List<List<Text>> {
   rows
 }
 
-// The row has the step's number, and the names of its service and its two machines.
+// The row has the step's number, and the names of its service and its machines.
 spec fn shows_step(row: [Text], plan: Plan, step: Int) -> Bool {
-  plan.moves.get(step) is some(move)
+  row.size >= 3
+    and row[0].bytes == signed_decimal(step + 1) + ".".bytes
+    and if step < plan.stops.size {
+      shows_stop(row, plan, step)
+    } else {
+      shows_move(row, plan, step - plan.stops.size)
+    }
+}
+
+spec fn shows_stop(row: [Text], plan: Plan, at: Int) -> Bool {
+  plan.stops.get(at) is some(index)
+    and plan.home.instances.get(index) is some(instance)
+    and plan.home.machines.get(instance.host) is some(host)
+    and row.size == 3
+    and row[1] == instance.service
+    and row[2].bytes == "stop on ".bytes + host.name.bytes
+}
+
+spec fn shows_move(row: [Text], plan: Plan, at: Int) -> Bool {
+  plan.moves.get(at) is some(move)
     and plan.home.instances.get(move.instance) is some(instance)
     and plan.home.machines.get(move.from) is some(source)
     and plan.home.machines.get(move.to) is some(destination)
     and row.size >= 3
-    and row[0].bytes == signed_decimal(step + 1) + ".".bytes
     and row[1] == instance.service
     and row[2].bytes == source.name.bytes + " -> ".bytes + destination.name.bytes
 }
@@ -115,13 +146,19 @@ fn stranded_row(puzzle: Puzzle, index: Size, is_settled: Bool) -> List<Text> {
 
 fn summary(home: Home, verdict: Verdict, unplaced: [Text]) -> Text {
   match verdict {
-    :valid(plan) => "{plan.moves.size.with_noun("move")}, copying {megabytes(plan.data_mb)}"
+    :valid(plan) => totals(plan)
     :rejected(_) if not unplaced.is_empty() => "couldn't place {unplaced.join(", ")}"
     :rejected(:bad_stop(_)) => "makes a stop that isn't allowed"
     :rejected(:bad_move(step, move, objection)) =>
       "unsafe at step {step + 1}: {bad_move(home, move, objection)}"
     :rejected(:left_behind(left)) => "leaves {names(home, left).join(", ")} behind"
   }
+}
+
+fn totals(plan: Plan) -> Text {
+  moves = "{plan.moves.size.with_noun("move")}, copying {megabytes(plan.data_mb)}"
+  if plan.stops.is_empty() { return moves }
+  "{plan.stops.size.with_noun("stop")}, costing {plan.stop_cost.with_commas()}, and {moves}"
 }
 
 fn names(home: Home, instances: [Size]) -> List<Text> {
