@@ -209,7 +209,9 @@ pub fn file(home: Home) -> Text {
   for copies in home.instances.chunks_by(one => one.service[..]) {
     first = copies[0]
     on = copies.map(one => home.machines[one.host].name)
-    more = `, "data_mb": ` + "{first.data_mb}" + `, "on": ` + json.encode(on)
+    var more = `, "data_mb": ` + "{first.data_mb}" + `, "on": ` + json.encode(on)
+    if first.stop_cost is some(cost) { more += `, "stop_cost": ` + "{cost}" }
+    if first.min_copies > 0 { more += `, "min_copies": ` + "{first.min_copies}" }
     services.push(entry(first.service, first.memory_mb, first.devices, more))
   }
 

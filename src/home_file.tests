@@ -34,7 +34,8 @@ test "a service keeps its devices" {
 }
 
 test "a home that keeps the rules is read back as it was written" (seed: u64) {
-  for written in [drawn.varied_job(seed).home, drawn.solvable_job(seed).job.home] {
+  job = drawn.varied_job(seed)
+  for written in [job.home, drawn.with_spares(job, seed).home, drawn.solvable_job(seed).job.home] {
     read_home = parse(drawn.file(written))
     expect read_home.machines == written.machines and read_home.instances == written.instances
   }

@@ -471,9 +471,12 @@ fn check_plan(job: Job, printout: Printout, found: search.Findings, old_moves: [
     return followed
   }
 
-  expect followed.moves == found.moves and printout.search == followed.summary()
+  expect followed.stops == found.stops and followed.moves == found.moves
+  expect printout.search == followed.summary()
   expect printout.heading
-    == if followed.moves.is_empty() {
+    == if not followed.stops.is_empty() {
+      "To empty {name}, follow the search's plan, one step at a time:"
+    } else if followed.moves.is_empty() {
       "Nothing runs on {name}. It can be unplugged now."
     } else {
       "To empty {name}, follow the search's plan, one move at a time:"
@@ -493,6 +496,9 @@ fn check_stranded(job: Job, printout: Printout) {
   for row in printout.rows {
     copies = job.home.instances.filter(one => one.service == row[0])
     listed = copies.first_where(one => one.host == job.leaving) else panic("{row[0]} wasn't there")
+    must_run = if listed.stop_cost is none { copies.size } else { listed.min_copies }
+    expect must_run > 0
+
     var suitable = List<Size>()
     for at, machine in job.home.machines {
       has_devices = listed.devices.all(device => machine.devices.has(device))
@@ -502,7 +508,7 @@ fn check_stranded(job: Job, printout: Printout) {
     expect row[1..].join("  ")
       == if suitable.is_empty() and not listed.devices.is_empty() {
         "no other machine has {listed.devices.join(" and ")}"
-      } else if suitable.size < copies.size {
+      } else if suitable.size < must_run {
         "each copy needs a machine of its own, and too few would be left"
       } else if printout.mentions_limit() {
         "the search stopped before it found room for its {Int(listed.memory_mb).with_commas()} MB"
@@ -524,25 +530,39 @@ fn check_stranded(job: Job, printout: Printout) {
 fn check_job(job: Job, limit: Limit? = none) -> Printout {
   printout = run_job(job, limit)
   optimum = model.optimum(job.home, job.leaving)
-  found = search.find_moves(Puzzle(job.home, job.leaving), limit else 2_000_000)
   proposal = OldPlacer.drain(job.home.machines, job.home.instances, job.leaving)
   expect printout.old_placer == reader.verdict_on(job, proposal)
+
+  is_old_valid = printout.old_placer.contains(", copying ")
+  puzzle = Puzzle(job.home, job.leaving)
+  found = if is_old_valid {
+    search.find_moves(puzzle, limit else 2_000_000)
+  } else {
+    stopping.find_steps(puzzle, limit else 2_000_000)
+  }
+
   expect printout.mentions_limit() == not found.is_best()
   if limit is none { expect not printout.mentions_limit() }
 
-  is_old_valid = printout.old_placer.contains(", copying ")
   if printout.exit_code == 0 {
     followed = check_plan(job, printout, found, proposal.moves)
     if is_old_valid {
+      expect followed.stops.is_empty()
       expect followed.data_mb
         <= proposal.moves.sum(move => Int(job.home.instances[move.instance].data_mb))
     }
 
     if printout.mentions_limit() {
-      expect printout.footer == "The search reached its limit, so a cheaper plan may exist."
+      expect printout.footer
+        == if followed.stops.is_empty() {
+          "The search reached its limit, so a cheaper plan may exist."
+        } else {
+          "The search reached its limit, so a plan that stops less or copies less may exist."
+        }
     } else {
       expect printout.footer == ""
-      expect (followed.data_mb, followed.moves.size) == (optimum.data_mb, optimum.steps)
+      expect (followed.stop_cost, followed.data_mb, printout.rows.size)
+        == (optimum.stop_cost, optimum.data_mb, optimum.steps)
     }
 
     return printout
@@ -578,8 +598,11 @@ fn check_job(job: Job, limit: Limit? = none) -> Printout {
 
 test "what's printed is true of any small home" (seed: u64, limit: Limit) with scenarios {
   with_tool(() => {
-    _ = check_job(drawn.varied_job(seed))
-    _ = check_job(drawn.varied_job(seed), limit)
+    plain = drawn.varied_job(seed)
+    for job in [plain, drawn.with_spares(plain, seed)] {
+      _ = check_job(job)
+      _ = check_job(job, limit)
+    }
   })
 }
 
@@ -603,10 +626,10 @@ test "what's printed is true of homes that have each kind of answer" with scenar
 // first that settles the matter.
 fn turning_points(job: Job) -> List<Limit> {
   puzzle = Puzzle(job.home, job.leaving)
-  var limits: List<Limit> = [1], limit = 1, last = search.find_moves(puzzle, 1)
+  var limits: List<Limit> = [1], limit = 1, last = stopping.find_steps(puzzle, 1)
   while not last.is_best() and limit < 100 {
     limit += 1
-    found = search.find_moves(puzzle, limit)
+    found = stopping.find_steps(puzzle, limit)
     if found != last { limits.push(limit) }
     last = found
   }
@@ -630,6 +653,51 @@ test "what's printed is true wherever the limit stops the search" with scenarios
 
   for planner in ["the old placer's plan", "the search's plan"] {
     expect printouts.count(one => one.heading.contains(planner) and one.mentions_limit()) >= 10
+  }
+}
+
+test "what's printed is true of homes with services to spare, at any limit" with scenarios {
+  set_time_limit(120s)
+  var printouts = List<Printout>()
+  with_tool(
+    () => for seed in 0..600 {
+      job = drawn.with_spares(drawn.varied_job(u64(seed)), u64(seed))
+      printouts.push(check_job(job))
+      for limit in turning_points(job) { printouts.push(check_job(job, limit)) }
+    }
+  )
+
+  for is_cut_short in [false, true] {
+    alike = printouts.filter(one => one.mentions_limit() == is_cut_short)
+    for words in ["1 stop,", "2 stops,", "and 0 moves", "and 2 moves", "couldn't place"] {
+      expect alike.count(one => one.search.contains(words)) >= 5
+    }
+  }
+
+  for words in ["no other machine has", "each copy needs", "couldn't make room"] {
+    expect printouts.count(one => one.rows.any(row => row[1].contains(words))) >= 10
+  }
+}
+
+test "saying what can be spared changes nothing in a plan, at any limit" with scenarios {
+  set_time_limit(120s)
+  var plans = List<Printout>()
+  with_tool(
+    () => for seed in 0..1500 {
+      job = drawn.varied_job(u64(seed))
+      spared = drawn.with_spares(job, u64(seed))
+      plain = Job { ..job, home: Home.new(spared.home.machines, job.home.instances) }
+      for limit in turning_points(plain) + [2_000_000] {
+        printout = run_job(plain, limit)
+        if printout.exit_code != 0 { continue }
+        expect run_job(spared, limit) == printout
+        plans.push(printout)
+      }
+    }
+  )
+
+  for planner in ["the old placer's plan", "the search's plan"] {
+    expect plans.count(one => one.heading.contains(planner) and one.mentions_limit()) >= 10
   }
 }
 

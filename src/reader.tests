@@ -2,7 +2,7 @@
 // model's rules.
 import server/scenarios { CommandResult }
 import ./drawn { Job }
-import ./home { Move }
+import ./home { Instance, Move }
 import ./model
 import ./old_placer { Proposal }
 
@@ -22,6 +22,7 @@ pub fn Printout.mentions_limit(self) -> Bool { "{@heading} {@footer}".contains("
 pub fn read(outcome: CommandResult) -> Printout {
   expect outcome.stderr == ""
   lines = outcome.stdout.lines()
+  expect not lines.any(line => line.ends_with(" "))
   [first, second, "", heading, ..] = lines else panic("no summaries in {outcome.stdout}")
   end = 4 + (lines[4..].find("") else lines.size - 4)
   Printout {
@@ -44,18 +45,44 @@ fn cells(line: Str) -> List<Text> {
   found
 }
 
-pub data Followed { moves: List<Move> = [], data_mb: Int = 0 }
+pub data Followed {
+  stops: List<Size> = [],
+  stop_cost: Int = 0,
+  moves: List<Move> = [],
+  data_mb: Int = 0,
+}
 
 pub fn Followed.summary(self) -> Text {
   noun = if @moves.size == 1 { "move" } else { "moves" }
-  "{@moves.size} {noun}, copying {@data_mb.with_commas()} MB"
+  moves = "{@moves.size} {noun}, copying {@data_mb.with_commas()} MB"
+  match @stops.size {
+    0 => moves
+    1 => "1 stop, costing {@stop_cost.with_commas()}, and {moves}"
+    else => "{@stops.size} stops, costing {@stop_cost.with_commas()}, and {moves}"
+  }
 }
 
-// Makes each printed move in turn. Every one has to be safe, and they have to empty the machine.
+// Takes each printed step in turn. Every one has to be allowed, and they have to empty the machine.
 pub fn follow(job: Job, rows: [List<Text>]) -> Followed {
-  instances = job.home.instances
-  var hosts = instances.map(one => one.host), followed = Followed {}
-  for step, row in rows {
+  var running = copy job.home, followed = Followed {}
+  for step, row in rows { expect row[0] == "{step + 1}." }
+  for row in rows {
+    [number, service, action] = row else break
+    host = position(job, action.strip_prefix("stop on ") else panic("not a stop: {row}"))
+    stopped = running.instances.first_where(one => one.service == service and one.host == host)
+      else panic("{service} isn't there at step {number}")
+
+    expect model.can_stop(running, stopped)
+    followed.stops.push(position_in_file(job, stopped))
+    followed.stop_cost += stopped.stop_cost else panic("it can stop")
+    running = model.without(running, stopped)
+  }
+
+  expect followed.stops.is_sorted()
+  instances = running.instances
+  move_rows = rows[followed.stops.size..]
+  var hosts = instances.map(one => one.host)
+  for row in move_rows {
     [number, service, route, amount, ..] = row else panic("not a step: {row}")
     (from_name, some(to_name)) = route.cut_text(" -> ") else panic("not a route: {route}")
     from = position(job, from_name)
@@ -65,22 +92,25 @@ pub fn follow(job: Job, rows: [List<Text>]) -> Followed {
         .first_where(at => instances[at].service == service and hosts[at] == from)
       else panic("{service} isn't on {from_name} at step {number}")
 
-    expect number == "{step + 1}."
-    expect model.can_arrive(job.home, hosts, instances[index], to)
+    expect model.can_arrive(running, hosts, instances[index], to)
     expect amount == "{Int(instances[index].data_mb).with_commas()} MB"
     hosts[index] = to
-    followed.moves.push(Move { instance: index, from, to })
+    followed.moves.push(Move { instance: position_in_file(job, instances[index]), from, to })
     followed.data_mb += instances[index].data_mb
   }
 
   expect not hosts.has(job.leaving)
-  for step, row in rows {
+  for step, row in move_rows {
     moved = followed.moves[step].instance
     is_last = followed.moves.find_last_where(move => move.instance == moved) == step
     expect row[4..].join(" ") == if is_last { "" } else { "temporary" }
   }
 
   followed
+}
+
+fn position_in_file(job: Job, instance: Instance) -> Size {
+  job.home.instances.find(instance) else panic("stops add nothing to a home")
 }
 
 fn position(job: Job, name: Str) -> Size {
