@@ -143,6 +143,38 @@ pub fn household_job(seed: u64) -> Solvable {
   scramble(edit rng, Job { home: Home.new(machines, instances), leaving }, 500)
 }
 
+// Returns a home of three machines and 40 services of real sizes, half of which may stop. They need
+// a third more memory than will be left.
+pub fn overfull_job(seed: u64) -> Job {
+  var rng = random.new(seed)
+  highest_cost = [1, 10, 1_000_000][rng.below(3)]
+  loop {
+    var machines = draw_machines(edit rng, 3), instances = List<Instance>()
+    for number in 0..40 {
+      least_mb = 32 << rng.below(7)
+      memory_mb = u32(least_mb + rng.below(least_mb))
+      host = Size(rng.below(3))
+      copies = draw_service(edit rng, machines, "s{number}", memory_mb, host)
+      stop_cost = 1 + rng.below(highest_cost)
+      min_copies = rng.below(copies.size)
+      instances += if number % 2 == 0 {
+        copies
+      } else {
+        copies.map(one => Instance { ..one, stop_cost, min_copies })
+      }
+    }
+
+    for instance in instances { machines[instance.host].memory_mb += instance.memory_mb }
+    free_mb = machines[0].memory_mb - instances.sum(one => Int(one.memory_mb)) / 4
+    if free_mb < 0 { continue }
+
+    share_mb = rng.below(free_mb + 1)
+    machines[1].memory_mb += u32(share_mb)
+    machines[2].memory_mb += u32(free_mb - share_mb)
+    return Job { home: Home.new(machines, instances), leaving: 0 }
+  }
+}
+
 // Tries this many moves at random, in a home whose machine is empty already, and makes the safe
 // ones.
 fn scramble(edit rng: Rng, done: Job, tries: Int) -> Solvable {

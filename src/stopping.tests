@@ -102,3 +102,24 @@ test "a search that can't rule out cheaper stops still drops the needless ones" 
   found = find_steps(Puzzle(deadlocked(30), 0), 100_000)
   expect found.stops == [2] and found.stranded.is_empty() and not found.is_best()
 }
+
+test "a home of 40 services that needs a third more memory than will be left is usually settled" {
+  set_time_limit(120s)
+  var plans = 0, without_room = 0, cut_short = 0
+  for seed in 0..800 {
+    job = drawn.overfull_job(u64(seed))
+    puzzle = Puzzle(job.home, job.leaving)
+    found = find_steps(puzzle, 2_000_000)
+    expect replayed(job, found) == found.score and found.score.stranded == found.floor.stranded
+    expect Effort { ..found.score.effort, steps: 0 } == Effort { ..found.floor.effort, steps: 0 }
+    if not found.is_best() { cut_short += 1 }
+    if found.stranded.is_empty() { plans += 1 }
+    if found.stranded.any(index => puzzle.obstacle(index) is :no_room) { without_room += 1 }
+  }
+
+  // Most of the rest have a service that must run, and has no machine to go to.
+  expect plans >= 100 and without_room < plans
+
+  // In one, the search reaches its limit before it can rule out a plan with fewer steps.
+  expect cut_short <= 1
+}

@@ -3,14 +3,14 @@
 set -eu
 
 # Prints a home with $1 services of 100 MB on each machine, and one more of $2 MB on a. Machines b
-# and c have $3 MB each.
+# and c have $3 MB each. The small services also have any fields in $4.
 crowded_home() {
   printf '{"machines": [{"name": "a", "memory_mb": %d},' $(($1 * 100 + $2))
   printf '{"name": "b", "memory_mb": %d}, {"name": "c", "memory_mb": %d}], "services": [' "$3" "$3"
   for machine in a b c; do
     for number in $(seq "$1"); do
-      printf '{"name": "%s", "memory_mb": 100, "data_mb": 10, "on": ["%s"]},' \
-        "$machine$number" "$machine"
+      printf '{"name": "%s", "memory_mb": 100, "data_mb": 10, %s "on": ["%s"]},' \
+        "$machine$number" "${4:-}" "$machine"
     done
   done
   printf '{"name": "large", "memory_mb": %d, "data_mb": 1000, "on": ["a"]}]}' "$2"
@@ -35,5 +35,12 @@ expect_search 0 '26 moves, copying 1,250 MB'
 crowded_home 20 3000 4499 > home.json
 expect_search 1 "couldn't place large"
 
+# Then b and c each have room for one service less, so two have to stop.
+crowded_home 20 3000 4499 '"stop_cost": 7,' > home.json
+expect_search 0 '2 stops, costing 14, and 25 moves, copying 1,240 MB'
+
 crowded_home 333 100 50000 > home.json
 expect_search 0 '334 moves, copying 4,330 MB'
+
+crowded_home 333 100 37500 '"stop_cost": 4294967295,' > home.json
+expect_search 0 '250 stops, costing 1,073,741,823,750, and 84 moves, copying 1,830 MB'
