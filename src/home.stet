@@ -26,6 +26,7 @@ pub type Layout = List<Size?>
 pub type Home { pub readonly machines: List<Machine>, pub readonly instances: List<Instance> }
   claim keeps_rules(@machines, @instances)
   claim copies_are_alike(@instances)
+  claim has_min_copies(@instances)
 
 // Every instance is on a real machine that has its devices, no machine is overfull, and no two
 // copies of a service are together.
@@ -53,6 +54,12 @@ pub spec fn copies_are_alike(instances: [Instance]) -> Bool {
           and one.min_copies == other.min_copies
       }
     }
+  }
+}
+
+pub spec fn has_min_copies(instances: [Instance]) -> Bool {
+  every one in instances {
+    instances.count(other => other.service == one.service) >= one.min_copies
   }
 }
 
@@ -88,7 +95,7 @@ BadStart is Shown {
 }
 
 pub fn Home.new(machines: [Machine], instances: [Instance]) -> Home {
-  proved require copies_are_alike(instances)
+  proved require copies_are_alike(instances), has_min_copies(instances)
   claim succeeds == keeps_rules(machines, instances)
   claim if succeeds {
     result.machines == machines and result.instances == instances

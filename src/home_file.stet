@@ -108,6 +108,7 @@ fn HomeFile.to_home(self) -> Home {
 
   proof listed_names_are_trimmed(self)
   proof listed_capitals_hide_nothing(self)
+  proof listed_copies_are_enough(self, @services)
   Home.new(machines, instances)
 }
 

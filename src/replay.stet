@@ -98,6 +98,19 @@ fn objection(home: Home, layout: [Size?], move: Move) -> Objection? {
   if needed_mb > destination.memory_mb { :no_room(needed_mb) } else { none }
 }
 
+// No plan stops a service that has no cost, or leaves any service with too few copies.
+pub proof fn keeps_what_must_run(plan: Plan) {
+  claim every index, instance in plan.home.instances {
+    (if instance.stop_cost is none { not plan.stops.has(index) })
+      and safety.running_copies(plan.home, plan.stops, instance.service) >= instance.min_copies
+  }
+}
+
+// The rules also hold partway through a plan's stops.
+pub proof fn is_safe_between_stops(plan: Plan, done: Size) {
+  claim safety.is_safe_step(plan.home, plan.stops.first_items(done), [], 0)
+}
+
 // The rest of this file is the proof that checking each move against the layout before it comes
 // to the same as the definitions in safety.stet.
 

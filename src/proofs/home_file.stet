@@ -1,4 +1,4 @@
-// Why the names of an accepted home can be told apart.
+// Why the names of an accepted home can be told apart, and its services have their `min_copies`.
 part of home_file
 
 proof fn listed_names_are_trimmed(file: HomeFile) {
@@ -44,5 +44,15 @@ proof fn listed_capitals_hide_nothing(file: HomeFile) {
 
   prove every one in instances {
     every machine in machines { are_spelled_one_way(one.devices + machine.devices) }
+  }
+}
+
+proof fn listed_copies_are_enough(file: HomeFile, services: [ServiceEntry]) {
+  claim home.has_min_copies(services.flat_map(service => copies(file, service)))
+
+  if services.last() is some(last) {
+    listed_copies_are_enough(file, services[..services.size - 1])
+    prove copies(file, last).count(other => other.service == last.name) == last.on.size
+    prove home.has_min_copies(copies(file, last))
   }
 }

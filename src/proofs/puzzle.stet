@@ -32,6 +32,27 @@ proof fn plan_needs_enough_machines(
   }
 
   pigeonhole(all, at => safety.host_after(home, moves, at), destinations(home, leaving, index))
+  prove all.size == safety.running_copies(home, stops, home.instances[index].service)
+  enough_keep_running(home, stops, index)
+}
+
+proof fn enough_keep_running(home: Home, stops: [Size], index: Size) {
+  require index < home.instances.size, safety.may_stop(home, stops)
+  claim safety.running_copies(home, stops, home.instances[index].service) >= must_run(home, index)
+
+  service = home.instances[index].service
+  if stops.first_where(at => home.instances.get(at)?.service == service) is some(stopped) {
+    prove safety.can_spare(home, stops, stopped)
+  } else {
+    prove every at, other in home.instances {
+      if other.service == service { not stops.has(at) }
+    }
+
+    prove safety.running_copies(home, stops, service)
+      == home.instances.count(other => other.service == service)
+    prove safety.running_copies(home, stops, service)
+      == 1 + other_copies(home, index, home.instances.size).size
+  }
 }
 
 spec fn is_running_copy(home: Home, stops: [Size], index: Size, at: Int) -> Bool {
