@@ -1,11 +1,11 @@
 # unplug
 Plans an order of service moves that empties one home server, so that you can unplug it without
-stopping anything. A moving service occupies both machines, so a plan may have to move other
-services aside, or park one somewhere for a while.
+stopping anything that you can't spare. A moving service occupies both machines, so a plan may have
+to move other services aside, or park one somewhere for a while.
 
 It asks the old Go placer (placer/) for a plan, and searches for one of its own with that placer's
-device filter. It replays both step by step, and prints the valid one that copies less data, or the
-services that it couldn't place. It moves nothing itself.
+device filter. It replays both step by step, and prints the better valid one, or the services that
+it couldn't place. It moves and stops nothing itself.
 
 ## Running it
 Building needs Go 1.23 or later and a C compiler. Keep the whole of out/ together.
@@ -30,7 +30,7 @@ A home is a JSON file like [examples/home.json](examples/home.json).
 | | Fields |
 |-|-|
 | Each of `machines` | `name`, `memory_mb`, and any `devices` that are attached |
-| Each of `services` | `name`, `memory_mb`, the `data_mb` that a move copies, any `devices` that it needs, and `on`, which lists a machine for each of its copies |
+| Each of `services` | `name`, `memory_mb`, the `data_mb` that a move copies, any `devices` that it needs, and `on`, which lists a machine for each of its copies. One that you can spare has a `stop_cost`, and perhaps `min_copies` |
 
 A file is refused if it has either of these slips in the name of a machine, a service or a device.
 - **Spaces at the ends.** A name can't begin or end with white space, which means any of Unicode's,
@@ -58,27 +58,68 @@ says so. That takes a few seconds and up to about 650 MB, or more with hundreds 
 home of 1,000 took 12 seconds and 1.5 GB. To let it go on, raise `--limit` from its default of
 2000000. Its memory grows in proportion.
 
+## Stopping what you can spare
+If moves alone can't empty the machine, a plan may switch off copies of the services that you allow.
+
+| Field | Meaning |
+|-|-|
+| `stop_cost` | How much you'd miss each copy that's stopped, as a whole number from 1 to 4,294,967,295. A service without it is never stopped. |
+| `min_copies` | How many copies must keep running, from 0, the default, to the number that the service has. It's only allowed beside `stop_cost`. |
+
+In [examples/spares.json](examples/spares.json), only desk has the disks, and dns is everywhere:
+
+    {"name": "wiki", "memory_mb": 2048, "data_mb": 700, "stop_cost": 1, "on": ["desk"]},
+    {"name": "backup", "memory_mb": 512, "data_mb": 100, "devices": ["disks"], "stop_cost": 5,
+     "on": ["desk"]},
+    {"name": "dns", "memory_mb": 256, "data_mb": 20, "stop_cost": 3, "min_copies": 2,
+     "on": ["attic", "desk", "closet"]}
+
+So `out/unplug examples/spares.json desk` prints:
+
+    Old placer: couldn't place backup, dns
+    Search:     2 stops, costing 8, and 1 move, copying 700 MB
+
+    To empty desk, follow the search's plan, one step at a time:
+    1.  backup  stop on desk
+    2.  dns     stop on desk
+    3.  wiki    desk -> attic  700 MB
+
+The best plan has the lowest total cost of stops, then copies the least data, then has the fewest
+steps. That's why wiki is moved, however little you'd miss it. Stops come before the moves, and a
+stopped copy never starts again. A copy on any machine may be stopped, to make room there. The old
+placer stops nothing, and "can't be emptied" means not even with the stops that you allow.
+
+A home of three machines and 40 services that needs a third more memory than will be left usually
+takes a fraction of a second. If the search says that it reached its limit, its plan may stop more
+than it has to, so try a higher `--limit`.
+
 ## What's proved
-**Plans.** Neither planner is trusted. Their moves are checked by the replay on every run, and it's
-proved that the replay accepts a list of moves exactly when all of these hold (src/safety.stet):
+**Plans.** Neither planner is trusted. Their steps are checked by the replay on every run, and it's
+proved that the replay accepts stops and moves exactly when all of these hold (src/safety.stet):
 - No machine exceeds its memory at any step, counting a service in transit on both machines.
 - Two copies of one service never share a machine, even during a move.
 - A service is never moved to a machine that lacks one of its devices.
-- Each move takes a service from where it is to another machine, and at the end every service is on
-  a machine other than the one being emptied.
+- Only services with a `stop_cost` are stopped, and each keeps at least its `min_copies` running.
+  The stops are in the file's order, and no copy is stopped twice.
+- Each move takes a running copy from where it is to another machine, and at the end every copy that
+  wasn't stopped is on a machine other than the one being emptied.
+
+The rules on memory and copies also hold between one stop and the next.
 
 A plan is chosen whenever either planner's is valid, the chosen one is valid, and neither planner
-had a valid plan that copies less data. The table of a plan has a row for each move, in order, with
-that move's number, service and two machines. The proof stops at those cells, before they're laid
-out and printed. Finding the machine that you named is only tested.
+had a valid plan with a lower cost of stops, or with the same cost and less data. The table of a plan
+has a row for each stop and then each move, in order, with that step's number, service and machines.
+The proof stops at those cells, before they're laid out and printed. Finding the machine that you
+named is only tested.
 
 **No plan.** The services that the replay finds left behind are exactly those that the search's
-moves leave on the machine, and those moves are safe. So they could be the only ones left.
+steps leave on the machine, and those steps are safe. So they could be the only ones left.
 
-The reason that no other machine has a service's devices is chosen exactly when it needs some and
-that's so. Otherwise the reason that too few machines would be left is chosen exactly when it has
-more copies than there are other machines with its devices. Either one rules out every plan. These
-proofs stop before the list and its reasons are put into words.
+The reason that no other machine has a service's devices is chosen exactly when it needs some, a copy
+must keep running, and that's so. Otherwise the reason that too few machines would be left is chosen
+exactly when more copies must keep running than there are other machines with its devices. Either one
+rules out every plan, with or without stops. These proofs stop before the list and its reasons are
+put into words.
 
 **Homes.** Once its JSON has been decoded, a file is accepted exactly when no two machines or
 services share a name, no two names of one kind differ only in the capitals A to Z, each `on` names
@@ -89,7 +130,7 @@ white space at an end. Which characters count as white space is only tested.
 ## What's checked on every run
 The program panics, and prints no answer, if either of these fails.
 - The Go filter returns exactly the machines that have a service's devices.
-- The search's moves are safe, even when they don't empty the machine.
+- The search's stops are allowed and its moves are safe, even when they don't empty the machine.
 
 ## What's only tested
 - **That you're never told there's no plan when there is one,** unless one of the two reasons above
@@ -99,6 +140,12 @@ The program panics, and prints no answer, if either of these fails.
   to five machines, and may have services with several devices. It's also run on 400 homes of 10 to
   30 services that are built to have a plan, on 200 more with three machines and 40 to 80 services
   of real sizes, and on a few of up to 1,000 with known answers.
+- **That you're never told to stop more than you have to,** unless the search says that it reached
+  its limit. All of the above is also compared with the exhaustive planner on 3,000 small homes with
+  services to spare, at seven limits each. The search is run on 800 more of 40 services that need a
+  third more memory than will be left, and the whole command is checked as below on 600 small ones.
+- **That adding `stop_cost` and `min_copies` changes nothing if there was a plan already.** The
+  outputs are compared on 1,500 small homes, at low limits and at the default.
 - **The whole command, from the file to what's printed.** On 600 small drawn homes, and those 400,
   the printed steps are read back by name and followed. On the small ones, both summaries, the
   listed services and every reason are checked too, including that room couldn't be made.
@@ -107,7 +154,7 @@ The program panics, and prints no answer, if either of these fails.
   other machines have too little memory in all, it has to say that there's no plan.
 - **The old placer, and the translation to and from Go.** Its moves are compared with the rule in
   NOTES.md on 6,000 drawn homes.
-- **Decoding the JSON,** including which names and amounts it allows, and the wording of refusals.
-  Every Unicode character is tried at each end of a name, and inside one. The complaints about
-  capitals are checked on 3,000 drawn files.
-- That a tie in data goes to the plan with fewer moves.
+- **Decoding the JSON,** including which names, amounts, costs and `min_copies` it allows, and the
+  wording of refusals. Every Unicode character is tried at each end of a name, and inside one. The
+  complaints about capitals are checked on 3,000 drawn files.
+- That a tie in cost and data goes to the plan with fewer steps.
