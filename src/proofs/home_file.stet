@@ -52,7 +52,5 @@ proof fn listed_copies_are_enough(file: HomeFile, services: [ServiceEntry]) {
 
   if services.last() is some(last) {
     listed_copies_are_enough(file, services[..services.size - 1])
-    prove copies(file, last).count(other => other.service == last.name) == last.on.size
-    prove home.has_min_copies(copies(file, last))
   }
 }

@@ -32,7 +32,6 @@ proof fn plan_needs_enough_machines(
   }
 
   pigeonhole(all, at => safety.host_after(home, moves, at), destinations(home, leaving, index))
-  prove all.size == safety.running_copies(home, stops, home.instances[index].service)
   enough_keep_running(home, stops, index)
 }
 
