@@ -11,7 +11,7 @@ None.
    on a machine that stays.
 5. Of the two plans, the one that's printed is valid, and no valid one has a lower cost of stops, or
    the same cost and less data to copy.
-6. I'm never told that there's no plan when there is one, even one that needs the stops that I allow.
+6. I'm never told that there's no plan when there is one, even one that needs stops that I allow.
 7. The printed steps are the chosen plan's, with its services and machines, in its order.
 8. If no plan is printed, the listed services could be the only ones left, given the stops that I
    allow, and each reason is true.
@@ -19,8 +19,8 @@ None.
    one kind differ only in the capitals A to Z.
 10. Any other well-formed home that keeps rules 1 to 3 at the start is accepted, with its names
     unchanged.
-11. No plan stops a service that has no `stop_cost`, or leaves one with fewer running copies than its
-    `min_copies`. A stopped copy never moves or starts again.
+11. No plan stops a service that has no `stop_cost`, or leaves one with fewer running copies than
+    its `min_copies`. A stopped copy never moves or starts again.
 12. I'm never told to stop anything when a plan with a lower cost of stops, or with none, exists,
     unless the output says that the search reached its limit.
 13. Rules 1 to 3 hold at every printed step of a plan with stops.

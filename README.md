@@ -107,19 +107,19 @@ proved that the replay accepts stops and moves exactly when all of these hold (s
 The rules on memory and copies also hold between one stop and the next.
 
 A plan is chosen whenever either planner's is valid, the chosen one is valid, and neither planner
-had a valid plan with a lower cost of stops, or with the same cost and less data. The table of a plan
-has a row for each stop and then each move, in order, with that step's number, service and machines.
-The proof stops at those cells, before they're laid out and printed. Finding the machine that you
-named is only tested.
+had a valid plan with a lower cost of stops, or with the same cost and less data. The table of a
+plan has a row for each stop and then each move, in order, with that step's number, service and
+machines. The proof stops at those cells, before they're laid out and printed. Finding the machine
+that you named is only tested.
 
 **No plan.** The services that the replay finds left behind are exactly those that the search's
 steps leave on the machine, and those steps are safe. So they could be the only ones left.
 
-The reason that no other machine has a service's devices is chosen exactly when it needs some, a copy
-must keep running, and that's so. Otherwise the reason that too few machines would be left is chosen
-exactly when more copies must keep running than there are other machines with its devices. Either one
-rules out every plan, with or without stops. These proofs stop before the list and its reasons are
-put into words.
+The reason that no other machine has a service's devices is chosen exactly when it needs some, a
+copy must keep running, and that's so. Otherwise the reason that too few machines would be left is
+chosen exactly when more copies must keep running than there are other machines with its devices.
+Either one rules out every plan, with or without stops. These proofs stop before the list and its
+reasons are put into words.
 
 **Homes.** Once its JSON has been decoded, a file is accepted exactly when no two machines or
 services share a name, no two names of one kind differ only in the capitals A to Z, each `on` names

@@ -32,7 +32,7 @@ type Packer {
   reached: Map<(Int, List<Int>), Score> = Map(),
 }
 
-// Finds the best layout of what's left after `stops`. It may miss one that doesn't beat `bar`.
+// Finds the best layout with any of these sets of stops. It may miss one that doesn't beat `bar`.
 //
 // Whether any layout empties the machine is asked first, and by itself. That's often plain even
 // when the fewest services to strand is too hard to find.
@@ -102,7 +102,7 @@ fn movable_items(puzzle: Puzzle, stops: StopChoices) -> List<Item> {
   }
 
   // Services with no choice go first, however small, or the rest would take the room that they
-  // need. The name keeps a service's copies together, which `is_repeat` relies on.
+  // need. The name keeps a service's copies together, which `is_repeat` and `rest` rely on.
   items.sort_by(
     item => (
       spare_machines(puzzle, item.index) > 0,
@@ -158,8 +158,7 @@ fn tradeoffs_after(puzzle: Puzzle, stops: StopChoices, items: [Item], stopped: I
 }
 
 // Returns how many more machines will be able to run the service than it has copies. That's at
-// least
-// -1, since each copy began on a machine of its own.
+// least -1, since each copy began on a machine of its own.
 fn spare_machines(puzzle: Puzzle, index: Size) -> Int {
   piece = puzzle.pieces[index]
   piece.hosts.count(host => host != puzzle.leaving) - (piece.siblings.size + 1)
