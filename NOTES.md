@@ -1,7 +1,8 @@
 # Notes
 
 ## Open questions about the spec
-None.
+- With `--late-stops`, which copy stays on when a move has room for either of two, but not both? The
+  ticket doesn't say. For now it's the one with the higher `stop_cost`, as the last rule here says.
 
 ## Rules that must always hold
 1. No machine exceeds its memory at any step, counting a service in transit on both machines.
@@ -13,6 +14,7 @@ None.
    the same cost and less data to copy.
 6. I'm never told that there's no plan when there is one, even one that needs stops that I allow.
 7. The printed steps are the chosen plan's, with its services and machines, in its order.
+   Only `--late-stops` changes that order, and only by putting off stops.
 8. If no plan is printed, the listed services could be the only ones left, given the stops that I
    allow, and each reason is true.
 9. I never get an answer about a home in which a name has white space at an end, or two names of
@@ -23,9 +25,14 @@ None.
     its `min_copies`. A stopped copy never moves or starts again.
 12. I'm never told to stop anything when a plan with a lower cost of stops, or with none, exists,
     unless the output says that the search reached its limit.
-13. Rules 1 to 3 hold at every printed step of a plan with stops.
+13. Rules 1 to 3 hold at every printed step of a plan with stops, with `--late-stops` too. A copy
+    takes up its memory and its machine until the step that stops it.
 14. If a file gets a plan without `stop_cost` and `min_copies`, adding them changes nothing in the
     output, at any limit.
+15. With `--late-stops`, I'm shown exactly the stops and moves that I'd be shown without it, with
+    the moves in the same order.
+16. With `--late-stops`, nothing is switched off before a move that it could have stayed on for. That
+    is, putting any one stop after the next move would break rule 1 or 2.
 
 ## Other rules
 - A home may have any number of machines, and not only three.
@@ -57,3 +64,6 @@ None.
 - If the old placer can't place every copy of a service, it names the service and places none.
   Otherwise a copy that's already on a chosen machine stays, and the rest, in the order of `on`, go
   to the other chosen machines, emptiest first.
+- With `--late-stops`, the copies that are waiting to stop on a move's destination are taken in turn,
+  highest `stop_cost` first, and in the file's order if they tie. Each stays on if there's still room
+  for it, and it isn't a copy of the service that's arriving.
