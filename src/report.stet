@@ -4,6 +4,7 @@ import ./choice { Choice, Planner, Verdict }
 import ./home { Home, Move }
 import ./puzzle { Puzzle }
 import ./replay { Objection, Plan }
+import ./schedule { Step }
 import ./search { Findings }
 
 // Says how each planner did, and then gives the winning plan or the services that are stranded.
@@ -50,68 +51,67 @@ fn steps(planner: Planner, plan: Plan) -> Text {
     return "Nothing runs on {leaving}. It can be unplugged now.\n"
   }
 
+  order = schedule.with_early_stops(plan)
   unit = if plan.stops.is_empty() { "move" } else { "step" }
   "To empty {leaving}, follow {title(planner)}'s plan, one {unit} at a time:\n"
-    + unicode.format_table(step_rows(plan), [:right, :left, :left, :right])
+    + unicode.format_table(step_rows(plan.home, order), [:right, :left, :left, :right])
 }
 
-// Lists the stops and then the moves, and marks each move whose service will move again.
-fn step_rows(plan: Plan) -> List<List<Text>> {
-  claim result.size == plan.stops.size + plan.moves.size
-  claim every step, row in result { shows_step(row, plan, step) }
+// Lists the steps, and marks each move whose service will move again.
+fn step_rows(home: Home, order: [Step]) -> List<List<Text>> {
+  claim result.size == order.size
+  claim every at, row in result { shows_step(row, home, at + 1, order[at]) }
 
   var rows = List<List<Text>>()
-  for step, index in plan.stops {
-    invariant rows.size == step and every done, row in rows { shows_step(row, plan, done) }
+  for at, step in order {
+    invariant rows.size == at
+      and every done, row in rows { shows_step(row, home, done + 1, order[done]) }
 
-    instance = plan.home.instances[index]
-    rows.push(["{step + 1}.", instance.service, "stop on {plan.home.machines[instance.host].name}"])
-  }
+    match step {
+      :stop(index) => {
+        instance = home.instances[index]
+        rows.push(["{at + 1}.", instance.service, "stop on {home.machines[instance.host].name}"])
+      }
+      :move(move) => {
+        instance = home.instances[move.instance]
+        var row: List<Text> = [
+          "{at + 1}.",
+          instance.service,
+          route(home, move),
+          megabytes(instance.data_mb),
+        ]
+        if order[at + 1..].any(later => later is :move(next) and next.instance == move.instance) {
+          row.push("temporary")
+        }
 
-  for at, move in plan.moves {
-    invariant rows.size == plan.stops.size + at
-      and every done, row in rows { shows_step(row, plan, done) }
-
-    instance = plan.home.instances[move.instance]
-    var row: List<Text> = [
-      "{rows.size + 1}.",
-      instance.service,
-      route(plan.home, move),
-      megabytes(instance.data_mb),
-    ]
-    if plan.moves[at + 1..].any(later => later.instance == move.instance) { row.push("temporary") }
-
-    rows.push(row)
+        rows.push(row)
+      }
+    }
   }
 
   rows
 }
 
 // The row has the step's number, and the names of its service and its machines.
-spec fn shows_step(row: [Text], plan: Plan, step: Int) -> Bool {
-  row.size >= 3
-    and row[0].bytes == signed_decimal(step + 1) + ".".bytes
-    and if step < plan.stops.size {
-      shows_stop(row, plan, step)
-    } else {
-      shows_move(row, plan, step - plan.stops.size)
-    }
+spec fn shows_step(row: [Text], home: Home, number: Int, step: Step) -> Bool {
+  row.size >= 3 and row[0].bytes == signed_decimal(number) + ".".bytes and match step {
+    :stop(index) => shows_stop(row, home, index)
+    :move(move) => shows_move(row, home, move)
+  }
 }
 
-spec fn shows_stop(row: [Text], plan: Plan, at: Int) -> Bool {
-  plan.stops.get(at) is some(index)
-    and plan.home.instances.get(index) is some(instance)
-    and plan.home.machines.get(instance.host) is some(host)
+spec fn shows_stop(row: [Text], home: Home, index: Size) -> Bool {
+  home.instances.get(index) is some(instance)
+    and home.machines.get(instance.host) is some(host)
     and row.size == 3
     and row[1] == instance.service
     and row[2].bytes == "stop on ".bytes + host.name.bytes
 }
 
-spec fn shows_move(row: [Text], plan: Plan, at: Int) -> Bool {
-  plan.moves.get(at) is some(move)
-    and plan.home.instances.get(move.instance) is some(instance)
-    and plan.home.machines.get(move.from) is some(source)
-    and plan.home.machines.get(move.to) is some(destination)
+spec fn shows_move(row: [Text], home: Home, move: Move) -> Bool {
+  home.instances.get(move.instance) is some(instance)
+    and home.machines.get(move.from) is some(source)
+    and home.machines.get(move.to) is some(destination)
     and row.size >= 3
     and row[1] == instance.service
     and row[2].bytes == source.name.bytes + " -> ".bytes + destination.name.bytes
