@@ -1,8 +1,9 @@
 // A slow and obvious planner, written from the spec, and small homes to try it on. It shares no
 // logic with the real one.
 import random
-import ./home { Home, Instance, Machine }
+import ./home { Home, Instance, Machine, Move }
 import ./samples { machines }
+import ./schedule { Step }
 
 // The fewest services that can be left on the machine, and the least cost of stops, then data and
 // then steps that it takes to leave none.
@@ -119,6 +120,50 @@ pub fn can_arrive(home: Home, hosts: [Size], instance: Instance, to: Size) -> Bo
   memory_used(home, hosts, to) + instance.memory_mb <= home.machines[to].memory_mb
     and not services_on(home, hosts, to).has(instance.service)
     and instance.devices.all(device => home.machines[to].devices.has(device))
+}
+
+// Returns true if each move is allowed when its turn comes. A stopped copy is on no machine.
+pub fn can_follow(home: Home, steps: [Step]) -> Bool {
+  var hosts = home.instances.map(instance => instance.host)
+  for step in steps {
+    match step {
+      :stop(index) => hosts[index] = home.machines.size
+      :move(move) => {
+        if not can_arrive(home, hosts, home.instances[move.instance], move.to) { return false }
+        hosts[move.instance] = move.to
+      }
+    }
+  }
+
+  true
+}
+
+// Returns the steps with this one put after the next move, if there is one.
+pub fn put_off(steps: [Step], step: Step) -> List<Step>? {
+  at = steps.find(step) else panic("it's one of the steps")
+  next = at + try steps[at..].find_where(later => later is :move(_))
+  var changed = copy steps
+  changed.insert(next, changed.remove(at))
+  changed
+}
+
+// Starts with the stops first, and puts each one off for as long as the steps can be followed,
+// beginning with the costliest. Stops that end up together are then put in the file's order.
+pub fn late_order(home: Home, stops: [Size], moves: [Move]) -> List<Step> {
+  var steps = stops.map(index => Step.stop(index)) + moves.map(move => Step.move(move))
+  for index in stops.sorted_by(index => -(home.instances[index].stop_cost else panic("it stops"))) {
+    while put_off(steps, :stop(index)) is some(later) and can_follow(home, later) { steps = later }
+  }
+
+  for _ in stops {
+    for at in 1..steps.size {
+      if steps[at - 1] is :stop(one) and steps[at] is :stop(other) and one > other {
+        steps.swap(at - 1, at)
+      }
+    }
+  }
+
+  steps
 }
 
 // Returns a home of two to four machines, with up to seven instances. The machines that stay have
