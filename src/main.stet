@@ -1,6 +1,6 @@
-// unplug [--limit N] HOME MACHINE
+// unplug [--limit N] [--late-stops] HOME MACHINE
 //
-// Prints an order of service moves that empties one machine, after any stops that it takes.
+// Prints an order of service moves that empties one machine, with any stops that it takes.
 import cli
 import io
 import system
@@ -20,6 +20,7 @@ data Options {
   file: cli.File,            // a JSON file that lists the machines and services
   machine: Text,             // the machine to empty
   limit: Limit = 2_000_000,  // how many moves a search may consider before it gives up
+  late_stops: Bool,          // put off each stop for as long as the moves allow
 }
 
 Options is cli.Cli { file as "HOME", machine as "MACHINE" }
@@ -32,7 +33,7 @@ table Exit    | code: u8 {
   gave_up     | 4
 }
 
-fn plan(home: Home, leaving: Size, limit: Limit) -> (Text, Exit) {
+fn plan(home: Home, leaving: Size, limit: Limit, has_late_stops: Bool) -> (Text, Exit) {
   proposal = OldPlacer.drain(home.machines, home.instances, leaving)
   puzzle = Puzzle(home, leaving)
 
@@ -59,7 +60,7 @@ fn plan(home: Home, leaving: Size, limit: Limit) -> (Text, Exit) {
     :gave_up
   }
 
-  (report.full(puzzle, proposal.unplaced, stranded, found, chosen), exit)
+  (report.full(puzzle, proposal.unplaced, stranded, found, chosen, has_late_stops), exit)
 }
 
 fn complain(exit: Exit, message: Str) -> u8 {
@@ -75,7 +76,7 @@ fn main() -> u8 {
   leaving = home.find_machine(options.machine)
     else return complain(:bad_input, "there's no machine named {options.machine}")
 
-  (text, exit) = plan(home, leaving, options.limit)
+  (text, exit) = plan(home, leaving, options.limit, options.late_stops)
   io.write_stdout(text) catch e {
     return complain(:output_lost, "the output is incomplete: {e}")
   }

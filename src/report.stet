@@ -16,6 +16,7 @@ pub fn full(
   stranded: [Size],
   found: Findings,
   choice: Choice,
+  has_late_stops: Bool,
 ) -> Text {
   home = puzzle.home
   var text = "Old placer: {summary(home, choice.old_placer, unplaced)}\n"
@@ -23,7 +24,7 @@ pub fn full(
 
   match choice.winner {
     some(winner) => {
-      text += steps(winner.planner, winner.plan)
+      text += steps(winner.planner, winner.plan, has_late_stops)
       if not found.is_best() {
         better = if winner.plan.stops.is_empty() {
           "a cheaper plan"
@@ -45,13 +46,18 @@ table title(planner: Planner) -> Str {
   :search     => "the search"
 }
 
-fn steps(planner: Planner, plan: Plan) -> Text {
+fn steps(planner: Planner, plan: Plan, has_late_stops: Bool) -> Text {
   leaving = plan.home.machines[plan.leaving].name
   if plan.stops.is_empty() and plan.moves.is_empty() {
     return "Nothing runs on {leaving}. It can be unplugged now.\n"
   }
 
-  order = schedule.with_early_stops(plan)
+  order = if has_late_stops {
+    schedule.with_late_stops(plan)
+  } else {
+    schedule.with_early_stops(plan)
+  }
+
   unit = if plan.stops.is_empty() { "move" } else { "step" }
   "To empty {leaving}, follow {title(planner)}'s plan, one {unit} at a time:\n"
     + unicode.format_table(step_rows(plan.home, order), [:right, :left, :left, :right])
