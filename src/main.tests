@@ -655,10 +655,10 @@ test "a plan that can't be written exits with 3" with scenarios {
   })
 }
 
-fn run_job(job: Job, limit: Limit?) -> Printout {
+fn run_job(job: Job, limit: Limit?, flag: Str = "") -> Printout {
   scenarios.write_file("drawn", drawn.file(job.home))
   option = if limit is some(moves) { "--limit {moves} " } else { "" }
-  reader.read(run_command(option + shlex.join(["drawn", job.leaving_name()])))
+  reader.read(run_command(option + shlex.join(["drawn", job.leaving_name()]) + " {flag}"))
 }
 
 // Follows the printed steps, and checks that they're those of the planner that's named.
@@ -898,6 +898,64 @@ test "saying what can be spared changes nothing in a plan, at any limit" with sc
   for planner in ["the old placer's plan", "the search's plan"] {
     expect plans.count(one => one.heading.contains(planner) and one.mentions_limit()) >= 10
   }
+}
+
+// Checks that --late-stops prints the same rows in the model's order, and changes nothing else.
+fn check_late_stops(job: Job, limit: Limit?) -> Printout {
+  early = run_job(job, limit)
+  late = run_job(job, limit, "--late-stops")
+  if early.exit_code != 0 {
+    expect late == early
+    return late
+  }
+
+  followed = reader.follow(job, early.rows)
+  var rows = List<List<Text>>(), moves_made = 0
+  for at, step in model.late_order(job.home, followed.stops, followed.moves) {
+    was_at = match step {
+      :stop(index) => followed.stops.find(index) else panic("it's one of the stops")
+      :move(_) => followed.stops.size + moves_made
+    }
+
+    if step is :move(_) { moves_made += 1 }
+    var row = copy early.rows[was_at]
+    row[0] = "{at + 1}."
+    rows.push(row)
+  }
+
+  expect late == Printout { ..early, rows }
+  late
+}
+
+// Returns s for a stop, m for a move or t for a temporary one.
+fn initial(row: List<Text>) -> Text {
+  if row.size == 3 { "s" } else if row.size == 4 { "m" } else { "t" }
+}
+
+test "--late-stops only puts off the stops, at any limit" with scenarios {
+  set_time_limit(120s)
+  var printouts = List<Printout>()
+  with_tool(() => {
+    for seed in 0..600 {
+      job = drawn.with_spares(drawn.varied_job(u64(seed)), u64(seed))
+      for limit in turning_points(job) + [2_000_000] {
+        printouts.push(check_late_stops(job, limit))
+      }
+    }
+
+    for seed in 0..100 {
+      printouts.push(check_late_stops(drawn.overfull_job(u64(seed)), none))
+    }
+  })
+
+  for exit_code in [0, 1, 4] {
+    expect printouts.count(one => one.exit_code == exit_code and one.mentions_limit()) >= 5
+  }
+
+  shapes = printouts.filter(one => one.exit_code == 0).map(plan => plan.rows.map(initial).join(""))
+  for part in ["ssm", "msm"] { expect shapes.count(shape => shape.contains(part)) >= 5 }
+  expect shapes.count(shape => shape.ends_with("ms")) >= 5
+  expect shapes.any(shape => shape.contains("t") and shape.ends_with("s"))
 }
 
 test "a larger home that's known to have a plan gets one, which copies no more" with scenarios {
