@@ -13,43 +13,53 @@ pub fn with_early_stops(plan: Plan) -> List<Step> {
 }
 
 // Puts off each stop until just before the first move that it's in the way of, or else to the end.
+// The copies that would be missed most have first call on the room that a move leaves.
 pub fn with_late_stops(plan: Plan) -> List<Step> {
-  var steps = List<Step>(), waiting = copy plan.stops
-  var layout = plan.home.starting_layout(plan.stops)
+  home = plan.home
+  var steps = List<Step>(), layout = home.starting_layout(plan.stops)
+  var waiting = plan.stops.sorted_by(index => -home.cost_of([index]))
   for move in plan.moves {
-    due = in_the_way(plan.home, layout, waiting, move)
-    for index in waiting {
-      if due.has(index) { steps.push(:stop(index)) }
-    }
-
-    waiting.retain(index => not due.has(index))
+    (staying, due) = make_way(home, waiting, move, room_during(home, layout, move))
+    add_stops(edit steps, due)
     steps.push(:move(move))
+    waiting = staying
     layout[move.instance] = move.to
   }
 
-  for index in waiting { steps.push(:stop(index)) }
+  add_stops(edit steps, waiting)
   steps
 }
 
-// Returns which of the copies that are waiting to stop can't stay on for this move. `layout` leaves
-// them all out. Those that would be missed most have first call on the room that the move leaves.
-fn in_the_way(home: Home, layout: [Size?], waiting: [Size], move: Move) -> List<Size> {
-  moving = home.instances[move.instance]
-  var room_mb = Int(home.machines[move.to].memory_mb) - moving.memory_mb
+// Returns the memory that would be free on the move's destination if every stop had been made.
+fn room_during(home: Home, layout: [Size?], move: Move) -> Int {
+  var used_mb = Int(home.instances[move.instance].memory_mb)
   for index, host in layout {
-    if host == move.to { room_mb -= home.instances[index].memory_mb }
+    if host == move.to { used_mb += home.instances[index].memory_mb }
   }
 
-  var due = List<Size>()
-  there = waiting.filter(index => home.instances[index].host == move.to)
-  for index in there.sorted_by(index => -home.cost_of([index])) {
-    resident = home.instances[index]
-    if resident.service == moving.service or resident.memory_mb > room_mb {
+  home.machines[move.to].memory_mb - used_mb
+}
+
+// Splits the copies that are waiting to stop into those that stay on for this move and those that
+// can't. Each is taken in turn, and stays on if it can.
+fn make_way(home: Home, waiting: [Size], move: Move, room_mb: Int) -> (List<Size>, List<Size>) {
+  var staying = List<Size>(), due = List<Size>(), left_mb = room_mb
+  for index in waiting {
+    instance = home.instances[index]
+    if instance.host != move.to {
+      staying.push(index)
+    } else if instance.service == home.instances[move.instance].service
+        or instance.memory_mb > left_mb {
       due.push(index)
     } else {
-      room_mb -= resident.memory_mb
+      staying.push(index)
+      left_mb -= instance.memory_mb
     }
   }
 
-  due
+  (staying, due)
+}
+
+fn add_stops(edit steps: List<Step>, stops: [Size]) {
+  for index in stops.sorted() { steps.push(:stop(index)) }
 }
