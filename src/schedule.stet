@@ -15,10 +15,15 @@ pub fn with_early_stops(plan: Plan) -> List<Step> {
 // Puts off each stop until just before the first move that it's in the way of, or else to the end.
 // The copies that would be missed most have first call on the room that a move leaves.
 pub fn with_late_stops(plan: Plan) -> List<Step> {
+  claim moves_in(result) == plan.moves and is_permutation(stops_in(result), plan.stops)
+
   home = plan.home
   var steps = List<Step>(), layout = home.starting_layout(plan.stops)
   var waiting = plan.stops.sorted_by(index => -home.cost_of([index]))
-  for move in plan.moves {
+  for made, move in plan.moves {
+    invariant moves_in(steps) == plan.moves[..made]
+    invariant is_permutation(stops_in(steps) + waiting, plan.stops)
+
     (staying, due) = make_way(home, waiting, move, room_during(home, layout, move))
     add_stops(edit steps, due)
     steps.push(:move(move))
@@ -43,8 +48,12 @@ fn room_during(home: Home, layout: [Size?], move: Move) -> Int {
 // Splits the copies that are waiting to stop into those that stay on for this move and those that
 // can't. Each is taken in turn, and stays on if it can.
 fn make_way(home: Home, waiting: [Size], move: Move, room_mb: Int) -> (List<Size>, List<Size>) {
+  claim is_permutation(result.0 + result.1, waiting)
+
   var staying = List<Size>(), due = List<Size>(), left_mb = room_mb
-  for index in waiting {
+  for at, index in waiting {
+    invariant is_permutation(staying + due, waiting[..at])
+
     instance = home.instances[index]
     if instance.host != move.to {
       staying.push(index)
@@ -61,5 +70,26 @@ fn make_way(home: Home, waiting: [Size], move: Move, room_mb: Int) -> (List<Size
 }
 
 fn add_stops(edit steps: List<Step>, stops: [Size]) {
-  for index in stops.sorted() { steps.push(:stop(index)) }
+  claim moves_in(steps) == moves_in(old steps)
+  claim stops_in(steps) == stops_in(old steps) + stops.sorted()
+
+  ordered = stops.sorted()
+  for at, index in ordered {
+    invariant moves_in(steps) == moves_in(old steps)
+    invariant stops_in(steps) == stops_in(old steps) + ordered[..at]
+
+    steps.push(:stop(index))
+  }
+}
+
+spec fn stops_in(steps: [Step]) -> [Size] {
+  last = steps.last() else return []
+  earlier = stops_in(steps[..steps.size - 1])
+  if last is :stop(index) { earlier + [index] } else { earlier }
+}
+
+spec fn moves_in(steps: [Step]) -> [Move] {
+  last = steps.last() else return []
+  earlier = moves_in(steps[..steps.size - 1])
+  if last is :move(move) { earlier + [move] } else { earlier }
 }
