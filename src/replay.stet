@@ -127,7 +127,7 @@ spec fn share(home: Home, layout: [Size?], machine: Int, index: Int) -> Int {
   }
 }
 
-spec fn is_layout_after(home: Home, stops: [Size], moves: [Move], layout: [Size?]) -> Bool {
+pub spec fn is_layout_after(home: Home, stops: [Size], moves: [Move], layout: [Size?]) -> Bool {
   layout.size == home.instances.size and every index, host in layout {
     if stops.has(index) {
       host is none

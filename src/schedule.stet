@@ -1,6 +1,9 @@
 // Puts a plan's stops and moves into one list, in the order in which they're to be made.
+part proofs/schedule
+
 import ./home { Home, Move }
 import ./replay { Plan }
+import ./safety
 
 pub type Step = stop(instance: Size) | move(Move)
 
@@ -16,27 +19,37 @@ pub fn with_early_stops(plan: Plan) -> List<Step> {
 // The copies that would be missed most have first call on the room that a move leaves.
 pub fn with_late_stops(plan: Plan) -> List<Step> {
   claim moves_in(result) == plan.moves and is_permutation(stops_in(result), plan.stops)
+  claim is_safe_throughout(plan, result)
 
   home = plan.home
   var steps = List<Step>(), layout = home.starting_layout(plan.stops)
   var waiting = plan.stops.sorted_by(index => -home.cost_of([index]))
+  proof starts_safely(plan)
   for made, move in plan.moves {
     invariant moves_in(steps) == plan.moves[..made]
     invariant is_permutation(stops_in(steps) + waiting, plan.stops)
+    invariant replay.is_layout_after(home, plan.stops, plan.moves[..made], layout)
+    invariant is_safe_throughout(plan, steps)
 
+    proof room_is_as_planned(plan, made, layout)
     (staying, due) = make_way(home, waiting, move, room_during(home, layout, move))
-    add_stops(edit steps, due)
+    proof adding_stops(plan, steps, in_file_order(due), due.sorted())
+    steps += in_file_order(due)
+    proof move_is_safe(plan, steps, staying)
     steps.push(:move(move))
     waiting = staying
+    proof layout_follows_move(plan, made, layout)
     layout[move.instance] = move.to
   }
 
-  add_stops(edit steps, waiting)
-  steps
+  proof adding_stops(plan, steps, in_file_order(waiting), waiting.sorted())
+  steps + in_file_order(waiting)
 }
 
 // Returns the memory that would be free on the move's destination if every stop had been made.
 fn room_during(home: Home, layout: [Size?], move: Move) -> Int {
+  claim result == room_in(home, layout, move)
+
   var used_mb = Int(home.instances[move.instance].memory_mb)
   for index, host in layout {
     if host == move.to { used_mb += home.instances[index].memory_mb }
@@ -48,11 +61,15 @@ fn room_during(home: Home, layout: [Size?], move: Move) -> Int {
 // Splits the copies that are waiting to stop into those that stay on for this move and those that
 // can't. Each is taken in turn, and stays on if it can.
 fn make_way(home: Home, waiting: [Size], move: Move, room_mb: Int) -> (List<Size>, List<Size>) {
+  proved require room_mb >= 0
   claim is_permutation(result.0 + result.1, waiting)
+  claim can_stay(home, result.0, move, room_mb)
 
   var staying = List<Size>(), due = List<Size>(), left_mb = room_mb
   for at, index in waiting {
     invariant is_permutation(staying + due, waiting[..at])
+    invariant left_mb == room_mb - memory_on(home, staying, move.to)
+    invariant can_stay(home, staying, move, room_mb)
 
     instance = home.instances[index]
     if instance.host != move.to {
@@ -69,17 +86,10 @@ fn make_way(home: Home, waiting: [Size], move: Move, room_mb: Int) -> (List<Size
   (staying, due)
 }
 
-fn add_stops(edit steps: List<Step>, stops: [Size]) {
-  claim moves_in(steps) == moves_in(old steps)
-  claim stops_in(steps) == stops_in(old steps) + stops.sorted()
+fn in_file_order(stops: [Size]) -> List<Step> {
+  claim are_stops(result, stops.sorted())
 
-  ordered = stops.sorted()
-  for at, index in ordered {
-    invariant moves_in(steps) == moves_in(old steps)
-    invariant stops_in(steps) == stops_in(old steps) + ordered[..at]
-
-    steps.push(:stop(index))
-  }
+  stops.sorted().map(index => Step.stop(index))
 }
 
 spec fn stops_in(steps: [Step]) -> [Size] {
@@ -92,4 +102,16 @@ spec fn moves_in(steps: [Step]) -> [Move] {
   last = steps.last() else return []
   earlier = moves_in(steps[..steps.size - 1])
   if last is :move(move) { earlier + [move] } else { earlier }
+}
+
+// The rules hold at the start, during each move and after each step. Only the stops that have been
+// made by then count.
+spec fn is_safe_throughout(plan: Plan, steps: [Step]) -> Bool {
+  stops = stops_in(steps)
+  made = moves_in(steps).size
+  is_safe_at_rest = safety.is_safe_step(plan.home, stops, plan.moves.first_items(made), made)
+  last = steps.last() else return is_safe_at_rest
+  is_safe_throughout(plan, steps[..steps.size - 1])
+    and is_safe_at_rest
+    and if last is :move(_) { safety.is_safe_step(plan.home, stops, plan.moves, made - 1) }
 }
