@@ -20,6 +20,8 @@ pub fn with_early_stops(plan: Plan) -> List<Step> {
 pub fn with_late_stops(plan: Plan) -> List<Step> {
   claim moves_in(result) == plan.moves and is_permutation(stops_in(result), plan.stops)
   claim is_safe_throughout(plan, result)
+  claim stops_only_when_needed(plan, result)
+  claim keeps_file_order(result)
 
   home = plan.home
   var steps = List<Step>(), layout = home.starting_layout(plan.stops)
@@ -30,12 +32,15 @@ pub fn with_late_stops(plan: Plan) -> List<Step> {
     invariant is_permutation(stops_in(steps) + waiting, plan.stops)
     invariant replay.is_layout_after(home, plan.stops, plan.moves[..made], layout)
     invariant is_safe_throughout(plan, steps)
+    invariant stops_only_when_needed(plan, steps) and keeps_file_order(steps)
+    invariant latest_stops(steps).is_empty()
 
     proof room_is_as_planned(plan, made, layout)
     (staying, due) = make_way(home, waiting, move, room_during(home, layout, move))
     proof adding_stops(plan, steps, in_file_order(due), due.sorted())
     steps += in_file_order(due)
     proof move_is_safe(plan, steps, staying)
+    proof move_needs_stops(plan, steps, staying, due)
     steps.push(:move(move))
     waiting = staying
     proof layout_follows_move(plan, made, layout)
@@ -64,12 +69,14 @@ fn make_way(home: Home, waiting: [Size], move: Move, room_mb: Int) -> (List<Size
   proved require room_mb >= 0
   claim is_permutation(result.0 + result.1, waiting)
   claim can_stay(home, result.0, move, room_mb)
+  claim every index in result.1 { is_in_the_way(home, index, result.0, move, room_mb) }
 
   var staying = List<Size>(), due = List<Size>(), left_mb = room_mb
   for at, index in waiting {
     invariant is_permutation(staying + due, waiting[..at])
     invariant left_mb == room_mb - memory_on(home, staying, move.to)
     invariant can_stay(home, staying, move, room_mb)
+    invariant every one in due { is_in_the_way(home, one, staying, move, room_mb) }
 
     instance = home.instances[index]
     if instance.host != move.to {
@@ -114,4 +121,33 @@ spec fn is_safe_throughout(plan: Plan, steps: [Step]) -> Bool {
   is_safe_throughout(plan, steps[..steps.size - 1])
     and is_safe_at_rest
     and if last is :move(_) { safety.is_safe_step(plan.home, stops, plan.moves, made - 1) }
+}
+
+// Returns the stops that come after the last move.
+spec fn latest_stops(steps: [Step]) -> [Size] {
+  some(:stop(index)) = steps.last() else return []
+  latest_stops(steps[..steps.size - 1]) + [index]
+}
+
+// Each move would break a rule if any one of the stops just before it hadn't been made.
+spec fn stops_only_when_needed(plan: Plan, steps: [Step]) -> Bool {
+  last = steps.last() else return true
+  before = steps[..steps.size - 1]
+  stops_only_when_needed(plan, before)
+    and if last is :move(_) {
+      every index in latest_stops(before) {
+        not safety.is_safe_step(
+          plan.home,
+          stops_in(before).filter(other => other != index),
+          plan.moves,
+          moves_in(before).size,
+        )
+      }
+    }
+}
+
+spec fn keeps_file_order(steps: [Step]) -> Bool {
+  every at in 1..steps.size {
+    if steps[at - 1] is :stop(one) and steps[at] is :stop(next) { one <= next }
+  }
 }

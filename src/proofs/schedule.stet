@@ -40,6 +40,12 @@ spec fn can_stay(home: Home, copies: [Size], move: Move, room_mb: Int) -> Bool {
     and every index in copies { not clashes(home, index, move) }
 }
 
+spec fn is_in_the_way(home: Home, index: Int, staying: [Size], move: Move, room_mb: Int) -> Bool {
+  clashes(home, index, move)
+    or (starts_on(home, index, move.to)
+      and memory_on(home, staying, move.to) + safety.memory_of(home, index) > room_mb)
+}
+
 spec fn are_stops(steps: [Step], stops: [Size]) -> Bool {
   steps.size == stops.size and every at, index in stops { steps[at] == :stop(index) }
 }
@@ -48,7 +54,9 @@ proof fn adding_stops(plan: Plan, steps: [Step], added: [Step], stops: [Size]) {
   require are_stops(added, stops), is_safe_throughout(plan, steps)
   claim moves_in(steps + added) == moves_in(steps)
   claim stops_in(steps + added) == stops_in(steps) + stops
+  claim latest_stops(steps + added) == latest_stops(steps) + stops
   claim is_safe_throughout(plan, steps + added)
+  claim stops_only_when_needed(plan, steps + added) == stops_only_when_needed(plan, steps)
   decreases stops.size
 
   if stops.last() is some(index) {
@@ -132,6 +140,61 @@ proof fn move_is_safe(plan: Plan, steps: [Step], staying: [Size]) {
   ends_safely(plan.home, stopped, plan.moves, made)
   prove stops_in(steps + [:move(move)]) == stopped
   prove moves_in(steps + [:move(move)]).size == made + 1
+}
+
+proof fn move_needs_stops(plan: Plan, steps: [Step], staying: [Size], due: [Size]) {
+  spec made = moves_in(steps).size
+
+  require made < plan.moves.size, stops_only_when_needed(plan, steps)
+  require is_permutation(stops_in(steps) + staying, plan.stops)
+  require is_permutation(latest_stops(steps), due)
+  require every index in due {
+    is_in_the_way(plan.home, index, staying, plan.moves[made], planned_room(plan, made))
+  }
+
+  claim stops_only_when_needed(plan, steps + [:move(plan.moves[made])])
+
+  latest_stops_are_made(steps)
+  prove every index in latest_stops(steps) {
+    not safety.is_safe_step(
+      plan.home,
+      stops_in(steps).filter(other => other != index),
+      plan.moves,
+      made,
+    )
+  } by {
+    prove due.has(index)
+    cannot_stay_on(plan, stops_in(steps), staying, index, made)
+  }
+}
+
+proof fn latest_stops_are_made(steps: [Step]) {
+  claim every index in latest_stops(steps) { stops_in(steps).has(index) }
+}
+
+proof fn cannot_stay_on(plan: Plan, stopped: [Size], staying: [Size], index: Size, made: Int) {
+  require 0 <= made < plan.moves.size, is_permutation(stopped + staying, plan.stops)
+  require stopped.has(index)
+  require is_in_the_way(plan.home, index, staying, plan.moves[made], planned_room(plan, made))
+
+  spec others = stopped.filter(other => other != index)
+  claim not safety.is_safe_step(plan.home, others, plan.moves, made)
+
+  move = plan.moves[made]
+  prove plan.stops.has(index)
+  prove safety.is_safe_step(plan.home, plan.stops, plan.moves, made)
+  never_moves(plan, index, made)
+  if clashes(plan.home, index, move) {
+    prove safety.occupies(plan.home, others, plan.moves, made, index, move.to)
+    prove not stopped.has(move.instance)
+    prove safety.occupies(plan.home, others, plan.moves, made, move.instance, move.to)
+  } else {
+    staying_adds_memory(plan, stopped, staying, made, move.to)
+    stop_frees_memory(plan, others, index, made, move.to)
+    prove every at in 0..plan.home.instances.size { (others + [index]).has(at) == stopped.has(at) }
+    prove safety.memory_used(plan.home, others + [index], plan.moves, made, move.to)
+      == safety.memory_used(plan.home, stopped, plan.moves, made, move.to)
+  }
 }
 
 proof fn arrives_within_memory(plan: Plan, stopped: [Size], staying: [Size], made: Int) {
