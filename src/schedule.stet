@@ -75,8 +75,6 @@ fn make_way(home: Home, waiting: [Size], move: Move, room_mb: Int) -> (List<Size
   for at, index in waiting {
     invariant is_permutation(staying + due, waiting[..at])
     invariant left_mb == room_mb - memory_on(home, staying, move.to)
-    invariant can_stay(home, staying, move, room_mb)
-    invariant every one in due { is_in_the_way(home, one, staying, move, room_mb) }
 
     instance = home.instances[index]
     if instance.host != move.to {

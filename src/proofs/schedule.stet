@@ -62,7 +62,6 @@ proof fn adding_stops(plan: Plan, steps: [Step], added: [Step], stops: [Size]) {
   if stops.last() is some(index) {
     earlier = added[..added.size - 1]
     adding_stops(plan, steps, earlier, stops[..stops.size - 1])
-    prove steps + added == steps + earlier + [:stop(index)]
     stop_is_safe(plan, steps + earlier, index)
   }
 }
@@ -95,8 +94,6 @@ proof fn layout_follows_move(plan: Plan, made: Int, layout: [Size?]) {
       plan.moves[..made + 1],
       layout.with_item_at(move.instance, move.to),
     )
-
-  prove safety.is_safe_step(plan.home, plan.stops, plan.moves, made)
 }
 
 proof fn stop_is_safe(plan: Plan, steps: [Step], index: Size) {
@@ -106,8 +103,6 @@ proof fn stop_is_safe(plan: Plan, steps: [Step], index: Size) {
   made = moves_in(steps).size
   moves = plan.moves.first_items(made)
   one_more_stop(plan.home, stops_in(steps), moves, made, index)
-  prove stops_in(steps + [:stop(index)]) == stops_in(steps) + [index]
-  prove moves_in(steps + [:stop(index)]) == moves_in(steps)
 }
 
 proof fn one_more_stop(home: Home, stops: [Size], moves: [Move], step: Int, index: Size) {
@@ -131,15 +126,10 @@ proof fn move_is_safe(plan: Plan, steps: [Step], staying: [Size]) {
 
   move = plan.moves[made]
   stopped = stops_in(steps)
-  prove safety.is_safe_step(plan.home, stopped, plan.moves[..made], made)
   arrives_within_memory(plan, stopped, staying, made)
   arrives_apart(plan, stopped, staying, made)
-  prove safety.is_safe_step(plan.home, plan.stops, plan.moves, made)
   prove not stopped.has(move.instance)
-  prove safety.is_safe_step(plan.home, stopped, plan.moves, made)
   ends_safely(plan.home, stopped, plan.moves, made)
-  prove stops_in(steps + [:move(move)]) == stopped
-  prove moves_in(steps + [:move(move)]).size == made + 1
 }
 
 proof fn move_needs_stops(plan: Plan, steps: [Step], staying: [Size], due: [Size]) {
@@ -163,7 +153,6 @@ proof fn move_needs_stops(plan: Plan, steps: [Step], staying: [Size], due: [Size
       made,
     )
   } by {
-    prove due.has(index)
     cannot_stay_on(plan, stops_in(steps), staying, index, made)
   }
 }
@@ -181,13 +170,9 @@ proof fn cannot_stay_on(plan: Plan, stopped: [Size], staying: [Size], index: Siz
   claim not safety.is_safe_step(plan.home, others, plan.moves, made)
 
   move = plan.moves[made]
-  prove plan.stops.has(index)
-  prove safety.is_safe_step(plan.home, plan.stops, plan.moves, made)
   never_moves(plan, index, made)
   if clashes(plan.home, index, move) {
     prove safety.occupies(plan.home, others, plan.moves, made, index, move.to)
-    prove not stopped.has(move.instance)
-    prove safety.occupies(plan.home, others, plan.moves, made, move.instance, move.to)
   } else {
     staying_adds_memory(plan, stopped, staying, made, move.to)
     stop_frees_memory(plan, others, index, made, move.to)
@@ -250,10 +235,7 @@ proof fn never_moves(plan: Plan, index: Size, made: Int) {
   claim starts_on(plan.home, index, safety.host_after(plan.home, plan.moves[..made], index))
   decreases made
 
-  if made > 0 {
-    prove safety.is_safe_step(plan.home, plan.stops, plan.moves, made - 1)
-    never_moves(plan, index, made - 1)
-  }
+  if made > 0 { never_moves(plan, index, made - 1) }
 }
 
 proof fn staying_adds_memory(
@@ -270,10 +252,7 @@ proof fn staying_adds_memory(
   decreases staying.size
 
   if staying.last() is some(index) {
-    prove plan.stops.has(index)
     prove plan.stops.is_sorted() and plan.stops.all_distinct(one => one)
-    prove (stopped + staying).all_distinct(one => one)
-    prove not stopped.has(index)
     staying_adds_memory(plan, stopped + [index], staying[..staying.size - 1], made, machine)
     stop_frees_memory(plan, stopped, index, made, machine)
   } else {
@@ -289,6 +268,4 @@ proof fn stop_frees_memory(plan: Plan, stopped: [Size], index: Size, made: Int, 
 
   never_moves(plan, index, made)
   prove safety.is_safe_step(plan.home, plan.stops, plan.moves, made)
-  prove safety.occupies(plan.home, stopped, plan.moves, made, index, machine)
-    == starts_on(plan.home, index, machine)
 }
