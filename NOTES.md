@@ -31,8 +31,8 @@
     output, at any limit.
 15. With `--late-stops`, I'm shown exactly the stops and moves that I'd be shown without it, with
     the moves in the same order.
-16. With `--late-stops`, nothing is switched off before a move that it could have stayed on for. That
-    is, putting any one stop after the next move would break rule 1 or 2.
+16. With `--late-stops`, nothing is switched off before a move that it could have stayed on for.
+    That is, putting any one stop after the next move would break rule 1 or 2.
 
 ## Other rules
 - A home may have any number of machines, and not only three.
@@ -64,6 +64,6 @@
 - If the old placer can't place every copy of a service, it names the service and places none.
   Otherwise a copy that's already on a chosen machine stays, and the rest, in the order of `on`, go
   to the other chosen machines, emptiest first.
-- With `--late-stops`, the copies that are waiting to stop on a move's destination are taken in turn,
-  highest `stop_cost` first, and in the file's order if they tie. Each stays on if there's still room
-  for it, and it isn't a copy of the service that's arriving.
+- With `--late-stops`, the copies that are waiting to stop on a move's destination are taken in
+  turn, highest `stop_cost` first, and in the file's order if they tie. Each stays on if there's
+  still room for it, and it isn't a copy of the service that's arriving.

@@ -85,13 +85,32 @@ So `out/unplug examples/spares.json desk` prints:
     3.  wiki    desk -> attic  700 MB
 
 The best plan has the lowest total cost of stops, then copies the least data, then has the fewest
-steps. That's why wiki is moved, however little you'd miss it. Stops come before the moves, and a
-stopped copy never starts again. A copy on any machine may be stopped, to make room there. The old
-placer stops nothing, and "can't be emptied" means not even with the stops that you allow.
+steps. That's why wiki is moved, however little you'd miss it. Stops come before the moves unless
+you give `--late-stops`, and a stopped copy never starts again. A copy on any machine may be
+stopped, to make room there. The old placer stops nothing, and "can't be emptied" means not even
+with the stops that you allow.
 
 A home of three machines and 40 services that needs a third more memory than will be left usually
 takes a fraction of a second. If the search says that it reached its limit, its plan may stop more
 than it has to, so try a higher `--limit`.
+
+## Keeping things on while the copying is done
+`--late-stops` puts off the stops to the end of the plan, or as late as they can go. So
+`out/unplug --late-stops examples/spares.json desk` prints:
+
+    Old placer: couldn't place backup, dns
+    Search:     2 stops, costing 8, and 1 move, copying 700 MB
+
+    To empty desk, follow the search's plan, one step at a time:
+    1.  wiki    desk -> attic  700 MB
+    2.  backup  stop on desk
+    3.  dns     stop on desk
+
+It's the plan that you'd get without the option, with the same stops, and the same moves in the same
+order. A stop only comes before the end if a move needs its memory, or brings another copy of its
+service to its machine, and then it comes just before that move. If a move leaves room for only some
+copies to stay on, those with the highest `stop_cost` are tried first. Stops that come together are
+in the file's order.
 
 ## What's proved
 **Plans.** Neither planner is trusted. Their steps are checked by the replay on every run, and it's
@@ -107,10 +126,19 @@ proved that the replay accepts stops and moves exactly when all of these hold (s
 The rules on memory and copies also hold between one stop and the next.
 
 A plan is chosen whenever either planner's is valid, the chosen one is valid, and neither planner
-had a valid plan with a lower cost of stops, or with the same cost and less data. The table of a
-plan has a row for each stop and then each move, in order, with that step's number, service and
-machines. The proof stops at those cells, before they're laid out and printed. Finding the machine
-that you named is only tested.
+had a valid plan with a lower cost of stops, or with the same cost and less data. Its steps are each
+stop and then each move, in order, unless the stops are put off. The table has a row for each step,
+in order, with that step's number, service and machines. The proof stops at those cells, before
+they're laid out and printed. Finding the machine that you named is only tested.
+
+**Late stops.** Putting off a valid plan's stops gives steps of which all of these hold
+(src/schedule.stet):
+- They're exactly the plan's stops and moves, with the moves in the same order.
+- The rules on memory, copies and devices hold during each move and after each step, counting every
+  copy that hasn't been stopped yet.
+- Nothing is switched off before a move that it could have stayed on for: putting any one stop after
+  the next move would break one of those rules.
+- Stops that come together are in the file's order.
 
 **No plan.** The services that the replay finds left behind are exactly those that the search's
 steps leave on the machine, and those steps are safe. So they could be the only ones left.
@@ -146,6 +174,9 @@ The program panics, and prints no answer, if either of these fails.
   third more memory than will be left, and the whole command is checked as below on 600 small ones.
 - **That adding `stop_cost` and `min_copies` changes nothing if there was a plan already.** The
   outputs are compared on 1,500 small homes, at low limits and at the default.
+- **That `--late-stops` prints those steps and changes nothing else.** The outputs with and without
+  it are compared on 600 small homes, at low limits and at the default, and on 100 of 40 services.
+  Which copies stay on, when only some can, is also compared with a slow model on 2,000 drawn plans.
 - **The whole command, from the file to what's printed.** On 600 small drawn homes, and those 400,
   the printed steps are read back by name and followed. On the small ones, both summaries, the
   listed services and every reason are checked too, including that room couldn't be made.

@@ -45,7 +45,7 @@ expect_search 0 '334 moves, copying 4,330 MB'
 crowded_home 333 100 37500 '"stop_cost": 4294967295,' > home.json
 expect_search 0 '250 stops, costing 1,073,741,823,750, and 84 moves, copying 1,830 MB'
 
-# With --late-stops, that plan has the same rows and the same order of moves, but begins with a move.
+# With --late-stops, that plan has the same stops and the same order of moves, but a move is first.
 "$PROGRAM" --late-stops home.json a > late
 for file in out late; do
   sed 's/^ *[0-9]*\.  //' "$file" > rows

@@ -30,6 +30,9 @@ expect_text out 'no other machine has disks'
 expect_exit 0 "$PROGRAM" "$(dirname "$0")/../examples/spares.json" desk
 expect_text out '2 stops, costing 8, and 1 move, copying 700 MB'
 
+expect_exit 0 "$PROGRAM" --late-stops "$(dirname "$0")/../examples/spares.json" desk
+expect_text out '3.  dns     stop on desk'
+
 expect_exit 2 "$PROGRAM" missing attic
 expect_text err 'no such file or folder'
 
