@@ -113,6 +113,10 @@ copies to stay on, those with the highest `stop_cost` are tried first. Stops tha
 in the file's order.
 
 ## What's proved
+The proofs begin once the file's JSON has been decoded, and end before the answer is printed.
+Decoding, finding the machine that you named, and wording and printing the answer are only tested.
+So is the search: a plan is proved to be safe, but not to be the best that there is.
+
 **Plans.** Neither planner is trusted. Their steps are checked by the replay on every run, and it's
 proved that the replay accepts stops and moves exactly when all of these hold (src/safety.stet):
 - No machine exceeds its memory at any step, counting a service in transit on both machines.
@@ -125,11 +129,10 @@ proved that the replay accepts stops and moves exactly when all of these hold (s
 
 The rules on memory and copies also hold between one stop and the next.
 
-A plan is chosen whenever either planner's is valid, the chosen one is valid, and neither planner
-had a valid plan with a lower cost of stops, or with the same cost and less data. Its steps are each
-stop and then each move, in order, unless the stops are put off. The table has a row for each step,
-in order, with that step's number, service and machines. The proof stops at those cells, before
-they're laid out and printed. Finding the machine that you named is only tested.
+If either planner's plan is valid, a valid one is chosen. If both are, it's the one with the lower
+cost of stops, or at the same cost, the one that copies less. Its stops come before its moves,
+unless they're put off. The table has a row for each step, in order, with that step's number,
+service and machines.
 
 **Late stops.** Putting off a valid plan's stops gives steps of which all of these hold
 (src/schedule.stet):
@@ -140,20 +143,25 @@ they're laid out and printed. Finding the machine that you named is only tested.
   the next move would break one of those rules.
 - Stops that come together are in the file's order.
 
-**No plan.** The services that the replay finds left behind are exactly those that the search's
-steps leave on the machine, and those steps are safe. So they could be the only ones left.
+**No plan.** The listed services could be the only ones left: the search's steps are safe, and leave
+exactly those on the machine. Two of the reasons are proved to rule out every plan, with or without
+stops, and each is given exactly when it applies:
+- **No other machine has its devices.** A copy must keep running, and needs devices that no other
+  machine has all of.
+- **Too few machines would be left.** The first reason doesn't apply, but more copies must keep
+  running than there are other machines with the service's devices.
 
-The reason that no other machine has a service's devices is chosen exactly when it needs some, a
-copy must keep running, and that's so. Otherwise the reason that too few machines would be left is
-chosen exactly when more copies must keep running than there are other machines with its devices.
-Either one rules out every plan, with or without stops. These proofs stop before the list and its
-reasons are put into words.
+The third reason, that room couldn't be made, is only tested.
 
-**Homes.** Once its JSON has been decoded, a file is accepted exactly when no two machines or
-services share a name, no two names of one kind differ only in the capitals A to Z, each `on` names
-listed machines, and the services start within memory, apart from their copies and with their
-devices. The home then has the file's machines and services, unchanged, and none of its names has
-white space at an end. Which characters count as white space is only tested.
+**Homes.** A decoded file is accepted exactly when all of these hold:
+- No two machines, and no two services, share a name.
+- No two names of one kind differ only in the capitals A to Z.
+- Each `on` names only listed machines.
+- At the start, each machine is within its memory, no two copies of a service share a machine, and
+  each copy has its devices.
+
+The home then has the file's machines and services, unchanged, and none of its names has white space
+at an end. Which characters count as white space is only tested.
 
 ## What's checked on every run
 The program panics, and prints no answer, if either of these fails.
@@ -161,8 +169,8 @@ The program panics, and prints no answer, if either of these fails.
 - The search's stops are allowed and its moves are safe, even when they don't empty the machine.
 
 ## What's only tested
-- **That you're never told there's no plan when there is one,** unless one of the two reasons above
-  is given. Also that no plan copies less, and that the listed services are as few as can be and
+- **That you're never told there's no plan when there is one,** if the only reason given is a lack
+  of room. Also that no plan copies less, and that the listed services are as few as can be and
   began on the machine, unless the search says that it reached its limit. It's compared with an
   exhaustive planner on about 3,000 homes of up to seven copies in all. Half of them empty any of up
   to five machines, and may have services with several devices. It's also run on 400 homes of 10 to
