@@ -230,6 +230,46 @@ test "a machine is only found by its exact name" with scenarios {
   })
 }
 
+// Asks to empty attic, where lights needs these devices. desk has those in `on_desk`.
+fn move_lights_needing(devices: Str, on_desk: Str) -> CommandResult {
+  machines = [
+    `{"name": "attic", "memory_mb": 4096, "devices": ["disks", "zigbee"]}`,
+    `{"name": "desk", "memory_mb": 4096, "devices": ` + on_desk + "}",
+    `{"name": "closet", "memory_mb": 4096}`,
+  ]
+  lights = `{"name": "lights", "memory_mb": 512, "data_mb": 400, "on": ["attic"], "devices": `
+  run_home(machines.join(","), lights + devices + "}", "attic")
+}
+
+test "a device that's listed twice is named once, where it's first listed" with scenarios {
+  with_tool(() => {
+    heading = """
+      Old placer: couldn't place lights
+      Search:     couldn't place lights
+
+      attic can't be emptied. Couldn't place:
+
+      """
+    expect move_lights_needing(`["zigbee", "zigbee"]`, "[]")
+      == CommandResult { exit_code: 1, stdout: heading + "lights  no other machine has zigbee\n" }
+    expect move_lights_needing(`["zigbee", "disks", "zigbee"]`, `["disks"]`) == CommandResult {
+      exit_code: 1,
+      stdout: heading + "lights  no other machine has zigbee and disks\n",
+    }
+
+    expect move_lights_needing(`["zigbee", "zigbee"]`, `["zigbee"]`) == CommandResult {
+      stdout: """
+        Old placer: 1 move, copying 400 MB
+        Search:     1 move, copying 400 MB
+
+        To empty attic, follow the search's plan, one move at a time:
+        1.  lights  attic -> desk  400 MB
+
+        """,
+    }
+  })
+}
+
 test "a service that's tied to the machine is stopped, if it can be spared" with scenarios {
   with_tool(() => {
     machines = [
