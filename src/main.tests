@@ -2,7 +2,7 @@
 import shlex
 import server/scenarios { CommandResult, run_command, start_command }
 import ./drawn { Job }
-import ./home { Move }
+import ./home { Instance, Machine, Move }
 import ./model
 import ./reader { Followed, Printout }
 
@@ -939,6 +939,27 @@ test "saying what can be spared changes nothing in a plan, at any limit" with sc
     expect plans.count(one => one.heading.contains(planner) and one.mentions_limit()) >= 10
   }
 }
+
+test "listing devices again changes nothing that's printed" with scenarios {
+  var printouts = List<Printout>()
+  with_tool(
+    () => for seed in 0..300 {
+      job = drawn.with_spares(drawn.varied_job(u64(seed)), u64(seed))
+      machines = job.home.machines.map(one => Machine { ..one, devices: twice(one.devices) })
+      instances = job.home.instances.map(one => Instance { ..one, devices: twice(one.devices) })
+      printout = run_job(job, none)
+      expect run_job(Job { ..job, home: Home.new(machines, instances) }, none) == printout
+      printouts.push(printout)
+    }
+  )
+
+  for words in ["no other machine has", " and ", " -> "] {
+    expect printouts.count(one => one.rows.any(row => row.any(cell => cell.contains(words)))) >= 5
+  }
+}
+
+// The repeats are in another order, so it matters which of them counts.
+fn twice(devices: List<Text>) -> List<Text> { devices + devices.reversed() }
 
 // Checks that --late-stops prints the same rows in the model's order, and changes nothing else.
 fn check_late_stops(job: Job, limit: Limit?) -> Printout {
