@@ -56,6 +56,7 @@
 - A service's reason is the first of these that applies: no other machine has all its devices, fewer
   of those are left than it has copies that must keep running, or room couldn't be made. If the
   search reached its limit, the last only says that it stopped before it found room.
+- A reason names each device once, in the order in which the service first lists them.
 - The old placer lays out every service afresh on the machines that stay, and lists the differences
   as moves.
 - The old placer takes the services largest first, and gives each copy the emptiest machine that has

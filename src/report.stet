@@ -141,7 +141,7 @@ fn no_plan(puzzle: Puzzle, stranded: [Size], found: Findings) -> Text {
 fn stranded_row(puzzle: Puzzle, index: Size, is_settled: Bool) -> List<Text> {
   instance = puzzle.home.instances[index]
   reason = match puzzle.obstacle(index) {
-    :no_device => "no other machine has {instance.devices.join(" and ")}"
+    :no_device => "no other machine has {Set.of(instance.devices).keys().join(" and ")}"
     :too_few_machines => "each copy needs a machine of its own, and too few would be left"
     :no_room if is_settled => "couldn't make room for its {megabytes(instance.memory_mb)}"
     :no_room => "the search stopped before it found room for its {megabytes(instance.memory_mb)}"
