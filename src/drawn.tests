@@ -3,6 +3,7 @@ import json
 import random { Rng }
 import ./home { Home, Instance, Machine }
 import ./model
+import ./samples
 
 pub data Job { home: Home, leaving: Size }
 
@@ -173,6 +174,87 @@ pub fn overfull_job(seed: u64) -> Job {
     machines[2].memory_mb += u32(free_mb - share_mb)
     return Job { home: Home.new(machines, instances), leaving: 0 }
   }
+}
+
+// Returns a home that's emptied by shifting some apps from one machine that stays to another, and
+// then making direct moves. It has three large services, and mostly 12 to 37 apps of 32 to 200 MB,
+// or else up to eight times as many smaller ones. Some homes have apps that can't be shifted, more
+// services to move, a fourth machine, or not a megabyte to spare.
+pub fn shiftable_job(seed: u64) -> Job {
+  var rng = random.new(seed)
+  loop {
+    if draw_shiftable(edit rng) is some(job) { return job }
+  }
+}
+
+// Returns none if the shift that it draws isn't needed, or doesn't make room.
+fn draw_shiftable(edit rng: Rng) -> Job? {
+  var machines = draw_machines(edit rng, Size(3 + rng.below(8) / 7))
+  [attic, desk, closet] =
+    rng.sample(List.filled_by(machines.size, at => Size(at)), 3) else panic("it asked for three")
+  for edit machine in machines { machine.memory_mb = u32(rng.below(100)) }
+  machines[attic].memory_mb = 4096
+  for at in [desk, closet] { machines[at].memory_mb = 8192 }
+
+  var instances: List<Instance> = [
+    samples.instance("media", u32(rng.between(3046, 4096)), attic, 500),
+    samples.instance("wiki", u32(rng.between(3046, 4121)), desk, 700),
+    samples.instance("db", u32(rng.between(4352, 5888)), closet, 2000),
+  ]
+
+  scale = [1, 1, 1, 1, 2, 8][rng.below(6)]
+  is_plain = rng.below(2) == 0
+  for number in 0..rng.between(12, 37) * scale {
+    memory_mb = u32(rng.between(32, 200) / scale)
+    app = samples.instance("app{number}", memory_mb, desk, u32(rng.between(100, 3000)))
+    instances += match if is_plain { 0 } else { rng.below(12) } {
+      1 => [Instance { ..app, devices: machines[desk].devices }]
+      2 => [app, Instance { ..app, host: closet }]
+      3 => [app, Instance { ..app, host: attic }]
+      4 => [Instance { ..app, host: attic }]
+      else => [app]
+    }
+  }
+
+  start = Home.new(machines, instances) catch _ { return none }
+  var hosts = instances.map(one => one.host), order = List.filled_by(hosts.size, at => Size(at))
+  rng.shuffle(edit order)
+  for index in order {
+    if model.can_arrive(start, hosts, instances[0], desk) { break }
+    if index > 2
+        and hosts[index] == desk
+        and model.can_arrive(start, hosts, instances[index], closet) {
+      hosts[index] = closet
+    }
+  }
+
+  if hosts == instances.map(one => one.host) { return none }
+  for index, one in instances {
+    if one.host == attic {
+      hosts[index] = try [desk, closet].first_where(to => model.can_arrive(start, hosts, one, to))
+    }
+  }
+
+  if rng.below(4) == 0 {
+    for at in [desk, closet] {
+      at_start = model.memory_used(start, instances.map(one => one.host), at)
+      machines[at].memory_mb = u32(max(at_start, model.memory_used(start, hosts, at)))
+    }
+  }
+
+  Job { home: Home.new(machines, instances), leaving: attic }
+}
+
+// Returns the job in units a thousand times as large, with this many apps of 1 MB added to a
+// machine that stays. There's room for them anywhere, and they're never in the way, so the answer
+// is the same.
+pub fn with_idle_apps(job: Job, count: Size) -> Job {
+  machines =
+    job.home.machines.map(one => Machine { ..one, memory_mb: one.memory_mb * 1000 + u32(count) })
+  large = job.home.instances.map(one => Instance { ..one, memory_mb: one.memory_mb * 1000 })
+  host = Size((job.leaving + 1) % machines.size)
+  apps = List.filled_by(count, number => samples.instance("app{number}", 1, host))
+  Job { ..job, home: Home.new(machines, large + apps) }
 }
 
 // Tries this many moves at random, in a home whose machine is empty already, and makes the safe

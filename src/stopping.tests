@@ -12,16 +12,19 @@ fn small_jobs(seed: u64) -> List<Job> {
   )
 }
 
-// Returns what's found with plenty of time, once it and what's found with less have been compared
-// with the model.
-fn compare_with_model(job: Job) -> Findings {
+fn best_score(job: Job) -> Score {
   best = model.optimum(job.home, job.leaving)
-  truth = Score(best.stranded, Effort {
+  Score(best.stranded, Effort {
     stop_cost: best.stop_cost,
     data_mb: best.data_mb,
     steps: best.steps,
   })
+}
 
+// Returns what's found with plenty of time, once it and what's found with less have been compared
+// with the model.
+fn compare_with_model(job: Job) -> Findings {
+  truth = best_score(job)
   puzzle = Puzzle(job.home, job.leaving)
   for limit in [1, 3, 10, 30, 100, 300] {
     hurried = find_steps(puzzle, limit)
@@ -122,4 +125,28 @@ test "a home of 40 services that needs a third more memory than will be left is 
 
   // In one, the search reaches its limit before it can rule out a plan with fewer steps.
   expect cut_short <= 1
+}
+
+test "if a shift makes room for direct moves, there's a plan that stops nothing" {
+  set_time_limit(120s)
+  for seed in 0..400 {
+    job = drawn.shiftable_job(u64(seed))
+    instances = job.home.instances.map(one => spare(one, 1))
+    for start in [job.home, Home.new(job.home.machines, instances)] {
+      // This is a twentieth of the default, since many of these searches use up their limit.
+      found = find_steps(Puzzle(start, job.leaving), 100_000)
+      expect found.stops.is_empty() and found.stranded.is_empty()
+      expect replayed(Job { ..job, home: start }, found) == found.score
+    }
+  }
+}
+
+test "two dozen alike apps that needn't move don't hide the best answer" {
+  set_time_limit(120s)
+  for seed in 0..400 {
+    job = drawn.with_spares(Job { home: model.tight_home(u64(seed)), leaving: 0 }, u64(seed))
+    if job.home.machines.size > 3 { continue }
+    found = find_steps(Puzzle(drawn.with_idle_apps(job, 24).home, job.leaving), 2_000_000)
+    expect found.is_best() and found.score == best_score(job)
+  }
 }
