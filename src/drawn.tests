@@ -93,6 +93,25 @@ pub fn with_spares(job: Job, seed: u64) -> Job {
   Job { ..job, home: Home.new(machines, instances) }
 }
 
+// Gives about half of the services the first or the last one's memory and data. Each machine has as
+// much free as before.
+pub fn with_alike_services(job: Job, seed: u64) -> Job {
+  var rng = random.new(seed +% 1)
+  var machines = copy job.home.machines, instances = copy job.home.instances
+  for name in Set.of(job.home.instances.map(one => one.service)) {
+    if rng.below(2) == 0 { continue }
+    like = job.home.instances[rng.below(2) * (instances.size - 1)]
+    for edit one in instances {
+      if one.service != name { continue }
+      edit machine = machines[one.host]
+      machine.memory_mb = machine.memory_mb - one.memory_mb + like.memory_mb
+      one = Instance { ..one, memory_mb: like.memory_mb, data_mb: like.data_mb }
+    }
+  }
+
+  Job { ..job, home: Home.new(machines, instances) }
+}
+
 // A job that can be done, by a plan that copies `data_mb`.
 pub data Solvable { job: Job, data_mb: Int }
 

@@ -10,8 +10,8 @@ pub data Effort { stop_cost: Int = 0, data_mb: Int = 0, steps: Int = 0 }
 
 pub Effort is Ordered
 
-pub fn Effort.of_moving(instance: Instance) -> Effort {
-  Effort { data_mb: instance.data_mb, steps: 1 }
+pub fn Effort.of_moving(instance: Instance, times: Int = 1) -> Effort {
+  Effort { data_mb: times * instance.data_mb, steps: times }
 }
 
 pub fn Effort.of_stopping(home: Home, stops: [Size]) -> Effort {
@@ -23,14 +23,6 @@ pub fn Effort.plus(self, other: Effort) -> Effort {
     stop_cost: @stop_cost + other.stop_cost,
     data_mb: @data_mb + other.data_mb,
     steps: @steps + other.steps,
-  }
-}
-
-pub fn Effort.minus(self, other: Effort) -> Effort {
-  Effort {
-    stop_cost: @stop_cost - other.stop_cost,
-    data_mb: @data_mb - other.data_mb,
-    steps: @steps - other.steps,
   }
 }
 

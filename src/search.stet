@@ -2,8 +2,10 @@
 // copies the least data. If none empties it, it looks for the one that strands the fewest services.
 //
 // A real home has too many layouts to visit, so the search heads for the best one that fits, and
-// stops if it matches that one's score. But it accepts any ending that it comes to.
-import ./home { Instance, Layout, Move }
+// stops if it matches that one's score. But it accepts any ending that it comes to. Layouts with
+// the same census count as one.
+import ./census { Census, Slots, Transfer }
+import ./home { Instance, Move }
 import ./packing
 import ./puzzle { Budget, Effort, Puzzle, Score, StopChoices }
 
@@ -29,19 +31,23 @@ type Strategy = greedy | thorough
 data Distance { effort: Effort = Effort {}, memory_mb: Int = 0 }
 
 // The last move on the way to a layout, and the position of the visit that it was made from.
-data Arrival { parent: Size, move: Move }
-data Visit { layout: Layout, spent: Effort, arrival: Arrival? }
+data Arrival { parent: Size, transfer: Transfer }
+data Visit { census: Census, spent: Effort, arrival: Arrival? }
 
-// A move that's waiting to be tried. Its layout isn't built until then, since most never are.
+// A move that's waiting to be tried. Its census isn't built until then, since most never are.
 data Candidate { rank: (Int, Int, Int), arrival: Arrival }
 
 type Search {
   strategy: Strategy,
-  target: packing.Packing,
+  slots: Slots,
+  target: Census,
+  fewest_stranded: Int,  // How many instances the target strands.
   bar: Score,
-  best: Findings,
+  score: Score,
+  floor: Score,
+  ending: Size? = none,  // The visit that has that score, if this search is the one that found it.
   visits: List<Visit> = [],
-  seen: Set<Layout> = Set(),
+  seen: Set<Census> = Set(),
   waiting: Heap<Candidate> = Heap(),
 }
 
@@ -59,20 +65,34 @@ pub fn find_moves_after(
   bar: Score,
   edit budget: Budget,
 ) -> Findings {
-  target = packing.best_layout(puzzle, StopChoices { certain: stops }, bar, edit budget)
+  packed = packing.best_layout(puzzle, StopChoices { certain: stops }, bar, edit budget)
+  slots = Slots(puzzle)
+  target = slots.count(puzzle, packed.layout)
+  fewest_stranded = packed.score.stranded
+  layout = puzzle.home.starting_layout(stops)
   start = Visit {
-    layout: puzzle.home.starting_layout(stops),
+    census: slots.count(puzzle, layout),
     spent: Effort.of_stopping(puzzle.home, stops),
     arrival: none,
   }
 
-  stranded = puzzle.stranded(start.layout)
+  stranded = puzzle.stranded(layout)
   score = Score(stranded.size, start.spent)
-  var best = Findings { stops, moves: [], stranded, score, floor: target.floor }
+  var best = Findings { stops, moves: [], stranded, score, floor: packed.floor }
   for strategy in Strategy.all {
-    var search = Search { strategy, target, bar, best }
+    var search = Search {
+      strategy,
+      slots,
+      target,
+      fewest_stranded,
+      bar,
+      score: best.score,
+      floor: best.floor,
+    }
+
     search.run(puzzle, start, edit budget)
-    best = search.best
+    best.floor = search.floor
+    if search.ending is some(visit) { best = search.findings_at(puzzle, stops, visit) }
   }
 
   best
@@ -84,58 +104,66 @@ fn Search.run(edit self, puzzle: Puzzle, start: Visit, edit budget: Budget) {
   while budget.spent - spent_before < budget.limit and not @is_done() {
     budget.spent += @visit(puzzle, next)
     next = @next_visit(puzzle) else {
-      if @strategy is :thorough { @best.floor = @score_to_beat() }
+      if @strategy is :thorough { @floor = @score_to_beat() }
       return
     }
   }
 }
 
-fn Search.score_to_beat(self) -> Score { min(@best.score, @bar) }
+fn Search.score_to_beat(self) -> Score { min(@score, @bar) }
 
 fn Search.is_done(self) -> Bool {
-  if @best.floor >= @bar { return true }
+  if @floor >= @bar { return true }
   match @strategy {
-    :greedy => @best.score.stranded <= @target.score.stranded
-    :thorough => @best.is_best()
+    :greedy => @score.stranded <= @fewest_stranded
+    :thorough => @score <= @floor
   }
 }
 
 // Records the layout, and queues the moves that can be made from it. Returns how many there are.
 fn Search.visit(edit self, puzzle: Puzzle, visit: Visit) -> Int {
   parent = @visits.size
-  @seen.add(visit.layout)
+  census = visit.census
+  @seen.add(census)
   @visits.push(visit)
 
-  stranded = puzzle.stranded(visit.layout)
-  score = Score(stranded.size, visit.spent)
-  if score < @best.score and stranded.all(index => puzzle.pieces[index].may_stay) {
-    @best = Findings { ..@best, moves: @moves_to(parent), stranded, score }
+  var stranded = 0, is_ending = true, least = visit.spent, distance = Distance {}
+  for at, slot in @slots.all {
+    if census[at] == 0 { continue }
+    instance = puzzle.home.instances[slot.instance]
+    if census[at] > @target[at] { distance.add(instance, census[at] - @target[at]) }
+    if slot.machine != puzzle.leaving { continue }
+    stranded += census[at]
+    if not puzzle.pieces[slot.instance].may_stay { is_ending = false }
+
+    // Whatever is still on the machine has to move at least once more.
+    least = least.plus(Effort.of_moving(instance, census[at]))
   }
 
-  // Whatever is still on the machine has to move at least once more.
-  var least = visit.spent
-  for index in stranded {
-    least = least.plus(Effort.of_moving(puzzle.home.instances[index]))
+  score = Score(stranded, visit.spent)
+  if is_ending and score < @score {
+    @score = score
+    @ending = parent
   }
 
   if Score(0, least) >= @score_to_beat() { return 0 }
 
-  var distance = Distance {}
-  for index, instance in puzzle.home.instances {
-    if visit.layout[index] != @target.layout[index] { distance.add(instance) }
-  }
-
-  moves = safe_moves(puzzle, visit.layout)
-  for move in moves {
-    instance = puzzle.home.instances[move.instance]
+  transfers = @slots.safe_transfers(puzzle, census)
+  for transfer in transfers {
+    instance = @moved_by(puzzle, transfer)
     var left = copy distance
-    if move.to == @target.layout[move.instance] { left.remove(instance) }
-    if move.from == @target.layout[move.instance] { left.add(instance) }
+    if census[transfer.from] > @target[transfer.from] { left.add(instance, -1) }
+    if census[transfer.to] >= @target[transfer.to] { left.add(instance, 1) }
     rank = @strategy.rank(visit.spent.plus(Effort.of_moving(instance)), left)
-    @waiting.push(Candidate { rank, arrival: Arrival { parent, move } }, comes_first)
+    @waiting.push(Candidate { rank, arrival: Arrival { parent, transfer } }, comes_first)
   }
 
-  moves.size
+  transfers.size
+}
+
+// Returns an instance of the kind that the transfer moves.
+fn Search.moved_by(self, puzzle: Puzzle, transfer: Transfer) -> read Instance {
+  puzzle.home.instances[@slots.all[transfer.from].instance]
 }
 
 // The lowest rank is tried first. Ties go to whatever is nearer the target, or every order of the
@@ -148,55 +176,40 @@ fn Strategy.rank(self, spent: Effort, left: Distance) -> (Int, Int, Int) {
   }
 }
 
-fn Distance.add(edit self, instance: Instance) {
-  @effort = @effort.plus(Effort.of_moving(instance))
-  @memory_mb += instance.memory_mb
+fn Distance.add(edit self, instance: Instance, count: Int) {
+  @effort = @effort.plus(Effort.of_moving(instance, count))
+  @memory_mb += count * instance.memory_mb
 }
 
-fn Distance.remove(edit self, instance: Instance) {
-  @effort = @effort.minus(Effort.of_moving(instance))
-  @memory_mb -= instance.memory_mb
-}
-
-// Takes moves from the queue until one leads to a new layout.
+// Takes moves from the queue until one leads to a new census.
 fn Search.next_visit(edit self, puzzle: Puzzle) -> Visit? {
   loop {
     arrival = (try @waiting.pop(comes_first)).arrival
     parent = @visits[arrival.parent]
-    var layout = copy parent.layout
-    layout[arrival.move.instance] = arrival.move.to
-    if not @seen.has(layout) {
-      effort = Effort.of_moving(puzzle.home.instances[arrival.move.instance])
-      return Visit { layout, spent: parent.spent.plus(effort), arrival }
+    var census = copy parent.census
+    census[arrival.transfer.from] -= 1
+    census[arrival.transfer.to] += 1
+    if not @seen.has(census) {
+      effort = Effort.of_moving(@moved_by(puzzle, arrival.transfer))
+      return Visit { census, spent: parent.spent.plus(effort), arrival }
     }
   }
 }
 
 fn comes_first(a: Candidate, b: Candidate) -> Bool { a.rank < b.rank }
 
-fn Search.moves_to(self, visit: Size) -> List<Move> {
-  var moves = List<Move>(), at = visit
+fn Search.findings_at(self, puzzle: Puzzle, stops: [Size], visit: Size) -> Findings {
+  var layout = puzzle.home.starting_layout(stops), moves = List<Move>()
+  for transfer in @path_to(visit) { moves.push(@slots.carry_out(transfer, edit layout)) }
+  Findings { stops, moves, stranded: puzzle.stranded(layout), score: @score, floor: @floor }
+}
+
+fn Search.path_to(self, visit: Size) -> List<Transfer> {
+  var path = List<Transfer>(), at = visit
   while @visits[at].arrival is some(arrival) {
-    moves.push(arrival.move)
+    path.push(arrival.transfer)
     at = arrival.parent
   }
 
-  moves.reversed()
-}
-
-// The machine that's leaving is a destination too, since a service can wait there.
-fn safe_moves(puzzle: Puzzle, layout: [Size?]) -> List<Move> {
-  free = puzzle.free_memory(layout)
-  var moves = List<Move>()
-  for index, piece in puzzle.pieces {
-    from = layout[index] else continue
-    for to in piece.hosts {
-      has_room = puzzle.home.instances[index].memory_mb <= free[to]
-      if to != from and has_room and piece.siblings.all(sibling => layout[sibling] != to) {
-        moves.push(Move { instance: index, from, to })
-      }
-    }
-  }
-
-  moves
+  path.reversed()
 }

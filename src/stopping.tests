@@ -79,6 +79,20 @@ test "it agrees with the model on homes that need each kind of stop" {
   }
 }
 
+test "it agrees with the model on homes with alike services, which may differ in their stops" {
+  set_time_limit(120s)
+  for seed in 0..1000 {
+    tight = Job { home: model.tight_home(u64(seed)), leaving: 0 }
+    alike = drawn.with_alike_services(tight, u64(seed))
+    for job in [alike, drawn.with_spares(alike, u64(seed))] {
+      for index in compare_with_model(job).stranded {
+        name = job.home.instances[index].service
+        expect job.home.instances.any(one => one.service == name and one.host == job.leaving)
+      }
+    }
+  }
+}
+
 // A layout with no stops fits, but y and z can't trade places to reach it.
 fn deadlocked(small_services: Int) -> Home {
   var three = machines([4010, 5010, 4020])
