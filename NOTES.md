@@ -33,6 +33,9 @@
     the moves in the same order.
 16. With `--late-stops`, nothing is switched off before a move that it could have stayed on for.
     That is, putting any one stop after the next move would break rule 1 or 2.
+17. At the default limit, if shifting small services from one staying machine to the other makes
+    room for direct moves, I get a plan, and am not told to stop anything for it.
+18. An answer that doesn't mention the limit is the best that there is.
 
 ## Other rules
 - A home may have any number of machines, and not only three.

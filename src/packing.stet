@@ -36,19 +36,29 @@ type Packer {
 //
 // Whether any layout empties the machine is asked first, and by itself. That's often plain even
 // when the fewest services to strand is too hard to find.
-pub fn best_layout(puzzle: Puzzle, stops: StopChoices, bar: Score, edit budget: Budget) -> Packing {
+//
+// Given a `source`, it only moves instances off that machine and the one that's leaving, and the
+// floor is only for such layouts.
+pub fn best_layout(
+  puzzle: Puzzle,
+  stops: StopChoices,
+  bar: Score,
+  edit budget: Budget,
+  source: Size? = none,
+) -> Packing {
   layout = puzzle.home.starting_layout(stops.certain)
   score = Score(puzzle.stranded(layout).size, Effort.of_stopping(puzzle.home, stops.certain))
   start = Packing { layout, score, floor: Score(0, Effort {}) }
-  first = improve(puzzle, stops, start, min(bar, Score(1, Effort {})), edit budget)
+  first = improve(puzzle, stops, source, start, min(bar, Score(1, Effort {})), edit budget)
   if first.score.stranded == 0 or bar.stranded == 0 or first.floor >= bar { return first }
-  improve(puzzle, stops, first, first.score, edit budget)
+  improve(puzzle, stops, source, first, first.score, edit budget)
 }
 
 // Looks for the best layout that scores below `bar`. Each partial layout counts toward the limit.
 fn improve(
   puzzle: Puzzle,
   stops: StopChoices,
+  source: Size?,
   known: Packing,
   bar: Score,
   edit budget: Budget,
@@ -65,7 +75,7 @@ fn improve(
     steps_left: budget.limit,
   }
 
-  var items = movable_items(puzzle, stops)
+  var items = movable_items(puzzle, stops, source)
   add_tradeoffs(puzzle, stops, edit items, edit budget)
   for item in items { packer.lift(puzzle, item.index) }
   stuck = Score(
@@ -80,7 +90,7 @@ fn improve(
 
 fn Packer.score_to_beat(self) -> Score { min(@best_score, @bar) }
 
-fn movable_items(puzzle: Puzzle, stops: StopChoices) -> List<Item> {
+fn movable_items(puzzle: Puzzle, stops: StopChoices, source: Size?) -> List<Item> {
   instances = puzzle.home.instances
   emptiest = puzzle.home.starting_layout(stops.certain + stops.optional)
   spare_mb = puzzle.free_memory(emptiest).sum()
@@ -89,6 +99,7 @@ fn movable_items(puzzle: Puzzle, stops: StopChoices) -> List<Item> {
     if stops.certain.has(index) { continue }
     is_optional = emptiest[index] is none
     start = instances[index].host
+    if source is not none and start != source and start != puzzle.leaving { continue }
     is_stuck = start == puzzle.leaving
       and spare_machines(puzzle, index) < 0
       and piece.siblings.all(sibling => emptiest[sibling] is not none)
@@ -97,7 +108,8 @@ fn movable_items(puzzle: Puzzle, stops: StopChoices) -> List<Item> {
     is_fixed = is_stuck or instances[index].memory_mb > spare_mb or piece.hosts == [start]
     if is_fixed and not is_optional { continue }
 
-    choices = piece.hosts.filter(host => host != puzzle.leaving or piece.may_stay)
+    may_stay = if source is none { piece.may_stay } else { start == puzzle.leaving }
+    choices = piece.hosts.filter(host => host != puzzle.leaving or may_stay)
     items.push(Item { index, choices, is_optional })
   }
 

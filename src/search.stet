@@ -93,6 +93,39 @@ pub fn find_moves_after(
     search.run(puzzle, start, edit budget)
     best.floor = search.floor
     if search.ending is some(visit) { best = search.findings_at(puzzle, stops, visit) }
+    if strategy is :greedy { best = with_shifts(puzzle, best, bar, edit budget) }
+  }
+
+  best
+}
+
+// Looks for a better ending that shifts services off one machine that stays, and then makes direct
+// moves off the one that's leaving. Each machine has a turn, and a share of the limit.
+//
+// Any such layout that fits can be reached, since that machine loses before it gains, and the
+// others only gain. So this needs no search of moves, where many small services can hide a plan.
+fn with_shifts(puzzle: Puzzle, take found: Findings, bar: Score, edit budget: Budget) -> Findings {
+  stops = StopChoices { certain: found.stops }
+  var best = found
+  machines = puzzle.home.machines.size
+  for source in 0..machines {
+    to_beat = min(best.score, bar)
+    if source == puzzle.leaving or best.floor >= to_beat { continue }
+
+    var share = Budget { limit: budget.limit / machines }
+    packed = packing.best_layout(puzzle, stops, to_beat, edit share, source)
+    budget.spent += share.spent
+    if packed.score >= best.score { continue }
+
+    var moves = List<Move>()
+    for index, instance in puzzle.home.instances {
+      if packed.layout[index] is some(to) and to != instance.host {
+        moves.push(Move { instance: index, from: instance.host, to })
+      }
+    }
+
+    moves.sort_by(move => move.from == puzzle.leaving)
+    best = Findings { ..best, moves, stranded: puzzle.stranded(packed.layout), score: packed.score }
   }
 
   best
