@@ -264,6 +264,30 @@ fn draw_shiftable(edit rng: Rng) -> Job? {
   Job { home: Home.new(machines, instances), leaving: attic }
 }
 
+// Returns a home of 100 to 300 apps, in which a shift makes room for direct moves, with not a
+// megabyte to spare. Most apps have round sizes, so it matters where the few other services go.
+pub fn exact_shift_job(seed: u64) -> Job {
+  var rng = random.new(seed)
+  unit = [2, 4, 10, 32][rng.below(4)]
+  odd_apps = rng.below(3)
+  var machines = samples.machines([0, 0, 0]), instances = List<Instance>()
+  for number in 0..rng.between(100, 300) {
+    memory_mb = u32(rng.between(32, 200).round_up(if number < odd_apps { 1 } else { unit }))
+    instances.push(samples.instance("app{number}", memory_mb, 1, u32(rng.between(100, 3000))))
+    machines[1 + rng.below(2)].memory_mb += memory_mb
+  }
+
+  // These need more than the shift frees, or b couldn't have held the apps at the start.
+  shifted_mb = Int(machines[2].memory_mb)
+  for number in 0..4 {
+    memory_mb = u32(rng.between(shifted_mb / 2 + 1, shifted_mb))
+    instances.push(samples.instance("large{number}", memory_mb, 0))
+    for at in [0, 1 + number % 2] { machines[at].memory_mb += memory_mb }
+  }
+
+  Job { home: Home.new(machines, instances), leaving: 0 }
+}
+
 // Returns the job in units a thousand times as large, with this many apps of 1 MB added to a
 // machine that stays. There's room for them anywhere, and they're never in the way, so the answer
 // is the same.

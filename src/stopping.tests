@@ -141,18 +141,24 @@ test "a home of 40 services that needs a third more memory than will be left is 
   expect cut_short <= 1
 }
 
+// The limit is a twentieth of the default, since many of these searches use it up.
+fn expect_moves_alone(job: Job) {
+  spared = Home.new(job.home.machines, job.home.instances.map(one => spare(one, 1)))
+  for start in [job.home, spared] {
+    found = find_steps(Puzzle(start, job.leaving), 100_000)
+    expect found.stops.is_empty() and found.stranded.is_empty()
+    expect replayed(Job { ..job, home: start }, found) == found.score
+  }
+}
+
 test "if a shift makes room for direct moves, there's a plan that stops nothing" {
   set_time_limit(120s)
-  for seed in 0..400 {
-    job = drawn.shiftable_job(u64(seed))
-    instances = job.home.instances.map(one => spare(one, 1))
-    for start in [job.home, Home.new(job.home.machines, instances)] {
-      // This is a twentieth of the default, since many of these searches use up their limit.
-      found = find_steps(Puzzle(start, job.leaving), 100_000)
-      expect found.stops.is_empty() and found.stranded.is_empty()
-      expect replayed(Job { ..job, home: start }, found) == found.score
-    }
-  }
+  for seed in 0..400 { expect_moves_alone(drawn.shiftable_job(u64(seed))) }
+}
+
+test "a shift is found even if it has to be exact to the megabyte" {
+  set_time_limit(120s)
+  for seed in 0..40 { expect_moves_alone(drawn.exact_shift_job(u64(seed))) }
 }
 
 test "two dozen alike apps that needn't move don't hide the best answer" {
