@@ -5,6 +5,7 @@
 // place first.
 import ./home { Layout }
 import ./puzzle { Budget, Effort, Puzzle, Score, StopChoices }
+import ./sums { Sums }
 import ./tradeoffs { Tradeoffs }
 
 // No layout scores below `floor`. That's the same as `score`, unless the limit was reached.
@@ -28,6 +29,7 @@ type Packer {
   bar: Score,
   steps_left: Int,
   has_given_up: Bool = false,
+  sums: Sums? = none,  // These are the items' sums, if it's looking for a shift.
   // The best score with which each number of items has left each amount of memory free.
   reached: Map<(Int, List<Int>), Score> = Map(),
 }
@@ -78,6 +80,10 @@ fn improve(
   var items = movable_items(puzzle, stops, source)
   add_tradeoffs(puzzle, stops, edit items, edit budget)
   for item in items { packer.lift(puzzle, item.index) }
+  if source is some(machine) and bar.stranded > 0 {
+    packer.add_sums(puzzle, items, machine, edit budget)
+  }
+
   stuck = Score(
     packer.hosts.count(host => host == puzzle.leaving),
     Effort.of_stopping(puzzle.home, stops.certain),
@@ -188,7 +194,7 @@ fn Packer.pack(edit self, puzzle: Puzzle, items: [Item], score: Score) {
   }
 
   least = @least_score(puzzle, items, score)
-  if least >= @score_to_beat() { return }
+  if least >= @score_to_beat() or @leaves_a_gap(puzzle, items, score) { return }
   if @steps_left == 0 {
     @has_given_up = true
     return
@@ -279,6 +285,40 @@ fn Packer.least_score(self, puzzle: Puzzle, items: [Item], score: Score) -> Scor
   }
 
   if excess_mb <= 0 { Score(stranded, Effort {}) } else { Score.worst() }
+}
+
+// A shift has to be found however tight it is. With two machines that stay, whatever doesn't go to
+// the other one ends on `source`, so these sums lead straight to a layout if there is one.
+fn Packer.add_sums(edit self, puzzle: Puzzle, items: [Item], source: Size, edit budget: Budget) {
+  var highest_mb = 0
+  for machine, free_mb in @free {
+    if machine != source and machine != puzzle.leaving { highest_mb = max(highest_mb, free_mb) }
+  }
+
+  sums = Sums(
+    items.map(item => Int(puzzle.home.instances[item.index].memory_mb)),
+    highest_mb,
+    budget.limit,
+  )
+  budget.spent += sums.count()
+  @sums = sums
+}
+
+// Returns true if all of the items have to be placed, and some machine would be left with more free
+// memory than there is to spare. It only looks until a layout that strands so few has been found.
+fn Packer.leaves_a_gap(self, puzzle: Puzzle, items: [Item], score: Score) -> Bool {
+  sums = @sums else return false
+  if @score_to_beat().stranded != score.stranded + 1 { return false }
+
+  needed_mb = items[0].rest[@stopped_copies(puzzle, items[0].index)].least_memory()
+  spare_mb = @free.sum() - @free[puzzle.leaving] - needed_mb
+  for machine, free_mb in @free {
+    if machine != puzzle.leaving and not sums.may_reach(free_mb - spare_mb, free_mb, items.size) {
+      return true
+    }
+  }
+
+  false
 }
 
 // Returns true if these items have been tried with the same free memory, from a score that was no
