@@ -1,0 +1,51 @@
+#!/usr/bin/env python3
+# Measures the peak memory of the built program, $PROGRAM, at the default limit.
+import json
+import os
+import pathlib
+import subprocess
+import sys
+
+EXAMPLE = pathlib.Path(__file__).resolve().parent.parent / "examples" / "home.json"
+
+
+def padded_example(apps, on_attic, size):
+    """Returns the first example with four times the memory, and apps that have a lot of data."""
+    home = json.loads(EXAMPLE.read_text())
+    for entry in home["machines"] + home["services"]:
+        entry["memory_mb"] *= 4
+    for number in range(apps):
+        host = "attic" if number < on_attic else ["desk", "closet"][number % 2]
+        memory_mb, data_mb = size(number)
+        home["services"].append(
+            {"name": f"app{number}", "memory_mb": memory_mb, "data_mb": data_mb, "on": [host]}
+        )
+    return home
+
+
+def plan(home):
+    """Returns what's printed for emptying attic, if it takes no more than README.md allows."""
+    pathlib.Path("home.json").write_text(json.dumps(home))
+    command = [os.environ["PROGRAM"], "home.json", "attic"]
+    child = subprocess.Popen(command, stdout=subprocess.PIPE, text=True)
+    output = child.stdout.read()
+    peak_mb = os.wait4(child.pid, 0)[2].ru_maxrss * (1 if sys.platform == "darwin" else 1024) / 1e6
+    services = len(home["services"])
+    if peak_mb > (650 if services <= 100 else 1500):
+        sys.exit(f"{services} services took {peak_mb:.0f} MB:\n{output}")
+    return output
+
+
+def expect_search(home, summary, mentions_limit=False):
+    output = plan(home)
+    if f"Search:     {summary}\n" not in output or ("its limit" in output) != mentions_limit:
+        sys.exit(f"expected '{summary}', but got:\n{output}")
+
+
+for apps, on_attic, data_mb in [(35, 7, 94_820), (95, 6, 82_820), (295, 5, 70_820)]:
+    summary = f"{on_attic + 5} moves, copying {data_mb:,} MB"
+    expect_search(padded_example(apps, on_attic, lambda _: (4, 12_000)), summary)
+
+    # Here no two apps are alike, but those on attic have as much data as before.
+    differing = lambda number: (1 + number % 7, 12_000 + (number if number >= on_attic else 0))
+    expect_search(padded_example(apps, on_attic, differing), summary)
