@@ -300,6 +300,43 @@ pub fn with_idle_apps(job: Job, count: Size) -> Job {
   Job { ..job, home: Home.new(machines, large + apps) }
 }
 
+// Returns a home of up to 1,000 services on up to 80 machines, whose search is long. Either the
+// best layout needs a detour, which leaves many arrangements of the apps to rule out, or the
+// machines that stay have hardly more room than is needed, which leaves many ways to pack them.
+pub fn sprawling_job(seed: u64) -> Job {
+  var rng = random.new(seed)
+  count = Size([3, 3, 4, 10, 80][rng.below(5)])
+  apps = [37, 97, 97, 300, 997][rng.below(5)]
+  needs_a_detour = rng.below(2) == 0
+  var machines = List.filled_by(count, at => Machine { name: "m{at}", memory_mb: 0, devices: [] })
+  var instances = List<Instance>()
+  on_first = rng.between(4, if needs_a_detour { 12 } else { apps / 2 })
+  least_data_mb = [0, 12_000][rng.below(2)]
+  for number in 0..apps {
+    host = Size(if number < on_first { 0 } else { rng.between(1, count - 1) })
+    app = samples.instance(
+      "app{number}",
+      u32(rng.between(32, 200)),
+      host,
+      u32(least_data_mb + rng.below(1000)),
+    )
+    instances.push(app)
+    machines[host].memory_mb += app.memory_mb
+  }
+
+  for _ in 0..machines[0].memory_mb { machines[rng.between(1, count - 1)].memory_mb += 1 }
+  if needs_a_detour {
+    for at, (name, needs, has) in [("x", 2, 5), ("y", 4, 5), ("z", 3, 4)] {
+      instances.push(samples.instance(name, u32(needs * 1_000_000), at, 500))
+      machines[at].memory_mb += u32(has * 1_000_000)
+    }
+
+    for edit machine in machines { machine.memory_mb += 1000 }
+  }
+
+  Job { home: Home.new(machines, instances), leaving: 0 }
+}
+
 // Tries this many moves at random, in a home whose machine is empty already, and makes the safe
 // ones.
 fn scramble(edit rng: Rng, done: Job, tries: Int) -> Solvable {

@@ -1,3 +1,4 @@
+import tasks
 import ./drawn { Job }
 import ./home { Home, Instance }
 import ./model
@@ -168,5 +169,18 @@ test "two dozen alike apps that needn't move don't hide the best answer" {
     if job.home.machines.size > 3 { continue }
     found = find_steps(Puzzle(drawn.with_idle_apps(job, 24).home, job.leaving), 2_000_000)
     expect found.is_best() and found.score == best_score(job)
+  }
+}
+
+// README.md allows 650 MB for 100 services and 1.5 GB for 1,000, at twenty times this limit.
+test "memory is in proportion to the limit, whatever the home" {
+  set_time_limit(120s)
+  seed = u64(each(0..60))
+  plain = drawn.sprawling_job(seed)
+  memory = if plain.home.instances.size <= 100 { 650_000_000 / 20 } else { 1_500_000_000 / 20 }
+  for job in [plain, drawn.with_spares(plain, seed)] {
+    puzzle = Puzzle(job.home, job.leaving)
+    found = tasks.isolated(limits: tasks.Limits { memory }, () => find_steps(puzzle, 100_000))
+    expect replayed(job, found) == found.score
   }
 }
