@@ -3,6 +3,7 @@
 // Instances are of one kind if either can stand in for the other: they're copies of one service, or
 // lone services with the same memory, data and hosts. Sixteen alike apps have 43 million layouts on
 // three machines, but only 153 censuses.
+import splitmix
 import ./home { Layout, Move }
 import ./puzzle { Puzzle }
 
@@ -14,6 +15,11 @@ pub type Census = List<Int>
 
 // A move of any one instance. Both fields are positions of slots.
 pub data Transfer { from: Size, to: Size }
+
+// Updates a census's hash. Any transfers that lead to the same census give the same hash.
+pub fn Transfer.applied_to(self, hash: u64) -> u64 {
+  hash -% splitmix.mix(u64(@from)) +% splitmix.mix(u64(@to))
+}
 
 // A kind's slots are together, in the order of its hosts. `first` has where each instance's begin.
 pub type Slots { pub readonly all: List<Slot>, first: List<Size> }

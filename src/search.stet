@@ -32,14 +32,19 @@ data Distance { effort: Effort = Effort {}, memory_mb: Int = 0 }
 
 // The last move on the way to a layout, and the position of the visit that it was made from.
 data Arrival { parent: Size, transfer: Transfer }
-data Visit { census: Census, spent: Effort, arrival: Arrival? }
 
-// A move that's waiting to be tried. Its census isn't built until then, since most never are.
+// No plan that goes on from here takes less than `least`, since whatever is still on the machine
+// has to move again. There can be millions of visits, so a census is rebuilt from the moves that
+// led to it.
+data Visit { spent: Effort, least: Effort, hash: u64, arrival: Arrival? }
+
+// A move that's waiting to be tried.
 data Candidate { rank: (Int, Int, Int), arrival: Arrival }
 
 type Search {
   strategy: Strategy,
   slots: Slots,
+  start: Census,
   target: Census,
   fewest_stranded: Int,  // How many instances the target strands.
   bar: Score,
@@ -47,7 +52,7 @@ type Search {
   floor: Score,
   ending: Size? = none,  // The visit that has that score, if this search is the one that found it.
   visits: List<Visit> = [],
-  seen: Set<Census> = Set(),
+  seen: Map<u64, Size> = Map(),  // The latest visit whose census has each hash.
   waiting: Heap<Candidate> = Heap(),
 }
 
@@ -70,19 +75,21 @@ pub fn find_moves_after(
   target = slots.count(puzzle, packed.layout)
   fewest_stranded = packed.score.stranded
   layout = puzzle.home.starting_layout(stops)
-  start = Visit {
-    census: slots.count(puzzle, layout),
-    spent: Effort.of_stopping(puzzle.home, stops),
-    arrival: none,
+  start = slots.count(puzzle, layout)
+  stranded = puzzle.stranded(layout)
+  spent = Effort.of_stopping(puzzle.home, stops)
+  var least = spent
+  for index in stranded {
+    least = least.plus(Effort.of_moving(puzzle.home.instances[index]))
   }
 
-  stranded = puzzle.stranded(layout)
-  score = Score(stranded.size, start.spent)
+  score = Score(stranded.size, spent)
   var best = Findings { stops, moves: [], stranded, score, floor: packed.floor }
   for strategy in Strategy.all {
     var search = Search {
       strategy,
       slots,
+      start,
       target,
       fewest_stranded,
       bar,
@@ -90,7 +97,7 @@ pub fn find_moves_after(
       floor: best.floor,
     }
 
-    search.run(puzzle, start, edit budget)
+    search.run(puzzle, Visit { spent, least, hash: 0, arrival: none }, edit budget)
     best.floor = search.floor
     if search.ending is some(visit) { best = search.findings_at(puzzle, stops, visit) }
     if strategy is :greedy { best = with_shifts(puzzle, best, bar, edit budget) }
@@ -131,12 +138,12 @@ fn with_shifts(puzzle: Puzzle, take found: Findings, bar: Score, edit budget: Bu
   best
 }
 
-fn Search.run(edit self, puzzle: Puzzle, start: Visit, edit budget: Budget) {
-  var next = start
+fn Search.run(edit self, puzzle: Puzzle, first: Visit, edit budget: Budget) {
+  var census = @record(first) else panic("nothing has been seen yet")
   spent_before = budget.spent
   while budget.spent - spent_before < budget.limit and not @is_done() {
-    budget.spent += @visit(puzzle, next)
-    next = @next_visit(puzzle) else {
+    budget.spent += @explore(puzzle, census)
+    census = @next_visit(puzzle) else {
       if @strategy is :thorough { @floor = @score_to_beat() }
       return
     }
@@ -153,14 +160,12 @@ fn Search.is_done(self) -> Bool {
   }
 }
 
-// Records the layout, and queues the moves that can be made from it. Returns how many there are.
-fn Search.visit(edit self, puzzle: Puzzle, visit: Visit) -> Int {
-  parent = @visits.size
-  census = visit.census
-  @seen.add(census)
-  @visits.push(visit)
-
-  var stranded = 0, is_ending = true, least = visit.spent, distance = Distance {}
+// Scores the latest visit, and queues the moves that can be made from it. Returns how many there
+// are.
+fn Search.explore(edit self, puzzle: Puzzle, census: [Int]) -> Int {
+  parent = @visits.size - 1
+  visit = @visits[parent]
+  var stranded = 0, is_ending = true, distance = Distance {}
   for at, slot in @slots.all {
     if census[at] == 0 { continue }
     instance = puzzle.home.instances[slot.instance]
@@ -168,9 +173,6 @@ fn Search.visit(edit self, puzzle: Puzzle, visit: Visit) -> Int {
     if slot.machine != puzzle.leaving { continue }
     stranded += census[at]
     if not puzzle.pieces[slot.instance].may_stay { is_ending = false }
-
-    // Whatever is still on the machine has to move at least once more.
-    least = least.plus(Effort.of_moving(instance, census[at]))
   }
 
   score = Score(stranded, visit.spent)
@@ -179,19 +181,40 @@ fn Search.visit(edit self, puzzle: Puzzle, visit: Visit) -> Int {
     @ending = parent
   }
 
-  if Score(0, least) >= @score_to_beat() { return 0 }
+  if @is_dead_end(visit) { return 0 }
 
   transfers = @slots.safe_transfers(puzzle, census)
   for transfer in transfers {
+    arrival = Arrival { parent, transfer }
+    next = @visit_by(puzzle, arrival)
+    if @is_dead_end(next) { continue }
+
     instance = @moved_by(puzzle, transfer)
     var left = copy distance
     if census[transfer.from] > @target[transfer.from] { left.add(instance, -1) }
     if census[transfer.to] >= @target[transfer.to] { left.add(instance, 1) }
-    rank = @strategy.rank(visit.spent.plus(Effort.of_moving(instance)), left)
-    @waiting.push(Candidate { rank, arrival: Arrival { parent, transfer } }, comes_first)
+    @waiting.push(Candidate { rank: @strategy.rank(next.spent, left), arrival }, comes_first)
   }
 
   transfers.size
+}
+
+fn Search.is_dead_end(self, visit: Visit) -> Bool { Score(0, visit.least) >= @score_to_beat() }
+
+fn Search.visit_by(self, puzzle: Puzzle, arrival: Arrival) -> Visit {
+  parent = @visits[arrival.parent]
+  instance = @moved_by(puzzle, arrival.transfer)
+
+  // A move off the machine was counted already, and one onto it will take another.
+  var more_moves = 1
+  if @slots.all[arrival.transfer.from].machine == puzzle.leaving { more_moves = 0 }
+  if @slots.all[arrival.transfer.to].machine == puzzle.leaving { more_moves = 2 }
+  Visit {
+    spent: parent.spent.plus(Effort.of_moving(instance)),
+    least: parent.least.plus(Effort.of_moving(instance, more_moves)),
+    hash: arrival.transfer.applied_to(parent.hash),
+    arrival,
+  }
 }
 
 // Returns an instance of the kind that the transfer moves.
@@ -214,19 +237,36 @@ fn Distance.add(edit self, instance: Instance, count: Int) {
   @memory_mb += count * instance.memory_mb
 }
 
-// Takes moves from the queue until one leads to a new census.
-fn Search.next_visit(edit self, puzzle: Puzzle) -> Visit? {
+// Takes moves from the queue until one leads to a new census that's worth a visit.
+fn Search.next_visit(edit self, puzzle: Puzzle) -> Census? {
   loop {
-    arrival = (try @waiting.pop(comes_first)).arrival
-    parent = @visits[arrival.parent]
-    var census = copy parent.census
+    visit = @visit_by(puzzle, (try @waiting.pop(comes_first)).arrival)
+    if not @is_dead_end(visit) and @record(visit) is some(census) { return census }
+  }
+}
+
+// Adds the visit and returns its census, unless that has been seen. If two censuses share a hash,
+// one may only be visited again.
+fn Search.record(edit self, visit: Visit) -> Census? {
+  census = @census_at(visit)
+  if @seen.get(visit.hash) is some(earlier) and @census_at(@visits[earlier]) == census {
+    return none
+  }
+
+  @seen[visit.hash] = @visits.size
+  @visits.push(visit)
+  census
+}
+
+fn Search.census_at(self, visit: Visit) -> Census {
+  var census = copy @start, last = visit.arrival
+  while last is some(arrival) {
     census[arrival.transfer.from] -= 1
     census[arrival.transfer.to] += 1
-    if not @seen.has(census) {
-      effort = Effort.of_moving(@moved_by(puzzle, arrival.transfer))
-      return Visit { census, spent: parent.spent.plus(effort), arrival }
-    }
+    last = @visits[arrival.parent].arrival
   }
+
+  census
 }
 
 fn comes_first(a: Candidate, b: Candidate) -> Bool { a.rank < b.rank }
