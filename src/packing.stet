@@ -32,7 +32,12 @@ type Packer {
   sums: Sums? = none,  // These are the items' sums, if it's looking for a shift.
   // The best score with which each number of items has left each amount of memory free.
   reached: Map<(Int, List<Int>), Score> = Map(),
+  most_reached: Int,
 }
+
+// Each entry in `reached` has an amount for every machine. So beyond this many machines, it keeps
+// fewer entries than the limit, which only means that some tries may be repeated.
+const machines_per_step = 6
 
 // Finds the best layout with any of these sets of stops. It may miss one that doesn't beat `bar`.
 //
@@ -75,6 +80,7 @@ fn improve(
     best_score: known.score,
     bar,
     steps_left: budget.limit,
+    most_reached: budget.limit / puzzle.home.machines.size.ceil_div(machines_per_step),
   }
 
   var items = movable_items(puzzle, stops, source)
@@ -322,7 +328,7 @@ fn Packer.leaves_a_gap(self, puzzle: Puzzle, items: [Item], score: Score) -> Boo
 }
 
 // Returns true if these items have been tried with the same free memory, from a score that was no
-// worse. Otherwise it records this try.
+// worse. Otherwise it records this try, if there's room.
 fn Packer.is_repeat(edit self, puzzle: Puzzle, items: [Item], score: Score) -> Bool {
   // Between two copies of a service, it also matters where the earlier one went.
   if puzzle.pieces[items[0].index].siblings.any(
@@ -333,6 +339,6 @@ fn Packer.is_repeat(edit self, puzzle: Puzzle, items: [Item], score: Score) -> B
 
   key = (items.size, @free)
   if @reached.get(key) is some(earlier) and earlier <= score { return true }
-  @reached[key] = score
+  if @reached.size < @most_reached or @reached.has(key) { @reached[key] = score }
   false
 }

@@ -94,6 +94,7 @@ fn Chooser.attempt(edit self, puzzle: Puzzle, stops: List<Size>, edit budget: Bu
   ending = stop_stranded(puzzle, found)
   if ending.score < @best.score { @best = ending }
   @floors[stops] = found.floor
+  budget.spent += stops.size  // They're kept, so the limit has to bound them too.
   found.floor
 }
 
