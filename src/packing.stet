@@ -108,10 +108,10 @@ fn movable_items(puzzle: Puzzle, stops: StopChoices, source: Size?) -> List<Item
   spare_mb = puzzle.free_memory(emptiest).sum()
   var items = List<Item>()
   for index, piece in puzzle.pieces {
-    if stops.certain.has(index) { continue }
-    is_optional = emptiest[index] is none
     start = instances[index].host
     if source is not none and start != source and start != puzzle.leaving { continue }
+    if stops.certain.has(index) { continue }
+    is_optional = emptiest[index] is none
     is_stuck = start == puzzle.leaving
       and spare_machines(puzzle, index) < 0
       and piece.siblings.all(sibling => emptiest[sibling] is not none)

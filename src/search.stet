@@ -43,9 +43,9 @@ data Candidate { rank: (Int, Int, Int), arrival: Arrival }
 
 type Search {
   strategy: Strategy,
-  slots: Slots,
-  start: Census,
-  target: Census,
+  slots: read Slots,
+  start: [Int],
+  target: [Int],
   fewest_stranded: Int,  // How many instances the target strands.
   bar: Score,
   score: Score,

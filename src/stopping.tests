@@ -172,15 +172,15 @@ test "two dozen alike apps that needn't move don't hide the best answer" {
   }
 }
 
-// README.md allows 650 MB for 100 services and 1.5 GB for 1,000, at twenty times this limit.
+// README.md allows 650 MB for 100 services and 1.5 GB for 1,000, at fifty times this limit.
 test "memory is in proportion to the limit, whatever the home" {
   set_time_limit(120s)
   seed = u64(each(0..60))
   plain = drawn.sprawling_job(seed)
-  memory = if plain.home.instances.size <= 100 { 650_000_000 / 20 } else { 1_500_000_000 / 20 }
+  memory = if plain.home.instances.size <= 100 { 650_000_000 / 50 } else { 1_500_000_000 / 50 }
   for job in [plain, drawn.with_spares(plain, seed)] {
     puzzle = Puzzle(job.home, job.leaving)
-    found = tasks.isolated(limits: tasks.Limits { memory }, () => find_steps(puzzle, 100_000))
+    found = tasks.isolated(limits: tasks.Limits { memory }, () => find_steps(puzzle, 40_000))
     expect replayed(job, found) == found.score
   }
 }
