@@ -736,15 +736,26 @@ test "apps that all differ step aside too" with scenarios {
   })
 }
 
+// Three of these have to move, in turn, before closet has room for 3,328 MB.
+const tangled: List<Instance> = [
+  instance("wiki", 768, 2, 2000),
+  instance("db", 2560, 1, 500),
+  instance("mail", 2304, 2, 200),
+  instance("photos", 3072, 2, 100),
+  instance("git", 4352, 1, 200),
+]
+
+test "apps that all differ and needn't move don't hide the large services' plan" with scenarios {
+  set_time_limit(120s)
+  apps = List.filled_by(24, at => instance("app{at}", 4, 1, u32(50 + at)))
+  job = attic_job([4224, 8320, 8320], [spare(instance("media", 3328, 0, 4000), 8)] + tangled + apps)
+  with_tool(() => {
+    expect reader.follow(job, run_job(job, none).rows).summary() == "4 moves, copying 6,600 MB"
+  })
+}
+
 test "apps that needn't move don't hide the moves of the large services" with scenarios {
   media = instance("media", 3328, 0, 4000)
-  large: List<Instance> = [
-    instance("wiki", 768, 2, 2000),
-    instance("db", 2560, 1, 500),
-    instance("mail", 2304, 2, 200),
-    instance("photos", 3072, 2, 100),
-    instance("git", 4352, 1, 200),
-  ]
   apps = apps_on_desk(24, 4, 50)
   moves = """
     1.  wiki    closet -> desk   2,000 MB
@@ -756,7 +767,7 @@ test "apps that needn't move don't hide the moves of the large services" with sc
 
   with_tool(() => {
     for one in [media, spare(media, 8)] {
-      job = attic_job([4224, 8320, 8320], [one] + large + apps)
+      job = attic_job([4224, 8320, 8320], [one] + tangled + apps)
       scenarios.write_file("typed", drawn.file(job.home))
       expect run_command("typed attic") == CommandResult {
         stdout: """
@@ -771,7 +782,7 @@ test "apps that needn't move don't hide the moves of the large services" with sc
     }
 
     tv = spare(instance("tv", 256, 0, 300, "tuner"), 3)
-    job = attic_job([4224, 8320, 8320], [spare(media, 8)] + large + [tv] + apps, ["tuner"])
+    job = attic_job([4224, 8320, 8320], [spare(media, 8)] + tangled + [tv] + apps, ["tuner"])
     scenarios.write_file("typed", drawn.file(job.home))
     expect run_command("--late-stops typed attic") == CommandResult {
       stdout: """
