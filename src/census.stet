@@ -51,8 +51,14 @@ pub fn Slots.count(self, puzzle: Puzzle, layout: [Size?]) -> Census {
   census
 }
 
-// The machine that's leaving is a destination too, since a service can wait there.
-pub fn Slots.safe_transfers(self, puzzle: Puzzle, census: [Int]) -> List<Transfer> {
+// The machine that's leaving is a destination too, since a service can wait there. Instances of up
+// to `small_mb` only move off that one.
+pub fn Slots.safe_transfers(
+  self,
+  puzzle: Puzzle,
+  census: [Int],
+  small_mb: Int? = none,
+) -> List<Transfer> {
   instances = puzzle.home.instances
   var free = puzzle.home.machines.map(machine => Int(machine.memory_mb))
   for at, slot in @all {
@@ -62,6 +68,9 @@ pub fn Slots.safe_transfers(self, puzzle: Puzzle, census: [Int]) -> List<Transfe
   var transfers = List<Transfer>()
   for from, slot in @all {
     if census[from] == 0 { continue }
+    is_small = small_mb is some(most_mb) and instances[slot.instance].memory_mb <= most_mb
+    if is_small and slot.machine != puzzle.leaving { continue }
+
     piece = puzzle.pieces[slot.instance]
     for offset, machine in piece.hosts {
       to = @first[slot.instance] + offset

@@ -24,8 +24,13 @@ pub fn Findings.is_best(self) -> Bool { @score <= @floor }
 pub fn Findings.is_impossible(self) -> Bool { @floor.stranded > 0 }
 
 // A greedy search takes whichever move leaves the least to do, to have some plan early. A thorough
-// one is A*, so it comes to each layout by the cheapest way, and can rule out a better ending.
-type Strategy = greedy | thorough
+// one is A*, so it comes to each layout by the cheapest way, and can rule out a better ending. If
+// both fail, a coarse one is greedy again, but only moves a small instance to get it off the
+// machine.
+type Strategy = greedy | thorough | coarse
+
+// To a coarse search, all but this many of the largest instances are small.
+const most_large = 10
 
 // Totals for the instances that aren't yet where the target has them.
 data Distance { effort: Effort = Effort {}, memory_mb: Int = 0 }
@@ -47,6 +52,7 @@ type Search {
   start: [Int],
   target: [Int],
   fewest_stranded: Int,  // How many instances the target strands.
+  small_mb: Int?,        // If it's coarse, the most memory that a small instance has.
   bar: Score,
   score: Score,
   floor: Score,
@@ -92,6 +98,7 @@ pub fn find_moves_after(
       start,
       target,
       fewest_stranded,
+      small_mb: if strategy is :coarse { largest_small(puzzle, layout) } else { none },
       bar,
       score: best.score,
       floor: best.floor,
@@ -104,6 +111,15 @@ pub fn find_moves_after(
   }
 
   best
+}
+
+fn largest_small(puzzle: Puzzle, layout: [Size?]) -> Int? {
+  var sizes = List<Int>()
+  for index, instance in puzzle.home.instances {
+    if layout[index] is not none { sizes.push(instance.memory_mb) }
+  }
+
+  sizes.sorted_by(size => -size).get(most_large)
 }
 
 // Looks for a better ending that shifts services off one machine that stays, and then makes direct
@@ -153,10 +169,10 @@ fn Search.run(edit self, puzzle: Puzzle, first: Visit, edit budget: Budget) {
 fn Search.score_to_beat(self) -> Score { min(@score, @bar) }
 
 fn Search.is_done(self) -> Bool {
-  if @floor >= @bar { return true }
+  if @floor >= @score_to_beat() { return true }
   match @strategy {
-    :greedy => @score.stranded <= @fewest_stranded
-    :thorough => @score <= @floor
+    :greedy | :coarse => @score.stranded <= @fewest_stranded
+    :thorough => false
   }
 }
 
@@ -183,7 +199,7 @@ fn Search.explore(edit self, puzzle: Puzzle, census: [Int]) -> Int {
 
   if @is_dead_end(visit) { return 0 }
 
-  transfers = @slots.safe_transfers(puzzle, census)
+  transfers = @slots.safe_transfers(puzzle, census, @small_mb)
   for transfer in transfers {
     arrival = Arrival { parent, transfer }
     next = @visit_by(puzzle, arrival)
@@ -227,7 +243,7 @@ fn Search.moved_by(self, puzzle: Puzzle, transfer: Transfer) -> read Instance {
 fn Strategy.rank(self, spent: Effort, left: Distance) -> (Int, Int, Int) {
   total = spent.plus(left.effort)
   match self {
-    :greedy => (left.effort.steps, left.memory_mb, total.data_mb)
+    :greedy | :coarse => (left.effort.steps, left.memory_mb, total.data_mb)
     :thorough => (total.data_mb, total.steps, left.effort.steps)
   }
 }
