@@ -1,6 +1,6 @@
 import tasks
 import ./drawn { Job }
-import ./home { Home, Instance }
+import ./home { Home, Instance, Machine }
 import ./model
 import ./replay
 import ./samples { instance, machines, spare }
@@ -160,6 +160,25 @@ test "if a shift makes room for direct moves, there's a plan that stops nothing"
 test "a shift is found even if it has to be exact to the megabyte" {
   set_time_limit(120s)
   for seed in 0..40 { expect_moves_alone(drawn.exact_shift_job(u64(seed))) }
+}
+
+test "an exact shift is found beside a stop that's needed, or a machine that's no use" {
+  set_time_limit(120s)
+  for seed in 0..20 {
+    exact = drawn.exact_shift_job(u64(seed)).home
+    nearly_full = Machine { name: "d", memory_mb: 31, devices: [] }
+    expect_moves_alone(Job {
+      home: Home.new(exact.machines + [nearly_full], exact.instances),
+      leaving: 0,
+    })
+
+    var three = copy exact.machines
+    three[0].devices = ["tuner"]
+    instances = [instance("tv", 0, 0, device: "tuner")] + exact.instances
+    spared = instances.map(one => if one.host == 0 { spare(one, 1) } else { one })
+    found = find_steps(Puzzle(Home.new(three, spared), 0), 100_000)
+    expect found.stops == [0] and found.stranded.is_empty()
+  }
 }
 
 test "two dozen alike apps that needn't move don't hide the best answer" {
