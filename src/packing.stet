@@ -86,9 +86,7 @@ fn improve(
   var items = movable_items(puzzle, stops, source)
   add_tradeoffs(puzzle, stops, edit items, edit budget)
   for item in items { packer.lift(puzzle, item.index) }
-  if source is some(machine) and bar.stranded > 0 {
-    packer.add_sums(puzzle, items, machine, edit budget)
-  }
+  if source is some(machine) { packer.add_sums(puzzle, items, machine, edit budget) }
 
   stuck = Score(
     packer.hosts.count(host => host == puzzle.leaving),
@@ -200,7 +198,7 @@ fn Packer.pack(edit self, puzzle: Puzzle, items: [Item], score: Score) {
   }
 
   least = @least_score(puzzle, items, score)
-  if least >= @score_to_beat() or @leaves_a_gap(puzzle, items, score) { return }
+  if least >= @score_to_beat() or @lacks_room(puzzle, items, score) { return }
   if @steps_left == 0 {
     @has_given_up = true
     return
@@ -310,21 +308,20 @@ fn Packer.add_sums(edit self, puzzle: Puzzle, items: [Item], source: Size, edit 
   @sums = sums
 }
 
-// Returns true if all of the items have to be placed, and some machine would be left with more free
-// memory than there is to spare. It only looks until a layout that strands so few has been found.
-fn Packer.leaves_a_gap(self, puzzle: Puzzle, items: [Item], score: Score) -> Bool {
+// Returns true if all of the items have to be placed, and can't fill the machines closely enough.
+fn Packer.lacks_room(self, puzzle: Puzzle, items: [Item], score: Score) -> Bool {
   sums = @sums else return false
-  if @score_to_beat().stranded != score.stranded + 1 { return false }
+  if Score(score.stranded + 1, Effort {}) < @score_to_beat() { return false }
 
   needed_mb = items[0].rest[@stopped_copies(puzzle, items[0].index)].least_memory()
-  spare_mb = @free.sum() - @free[puzzle.leaving] - needed_mb
+  var usable_mb = 0
   for machine, free_mb in @free {
-    if machine != puzzle.leaving and not sums.may_reach(free_mb - spare_mb, free_mb, items.size) {
-      return true
+    if machine != puzzle.leaving {
+      usable_mb += sums.best_fit(min(free_mb, needed_mb), items.size)
     }
   }
 
-  false
+  usable_mb < needed_mb
 }
 
 // Returns true if these items have been tried with the same free memory, from a score that was no

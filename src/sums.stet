@@ -42,13 +42,9 @@ fn Sums.add(edit self, size: Int, tail: Int) {
   @list = merged
 }
 
-// Returns false only if no choice among the last `tail` instances needs an amount in this range.
-pub fn Sums.may_reach(self, least_mb: Int, most_mb: Int, tail: Int) -> Bool {
-  if most_mb > @highest_mb { return true }
-  for sum in @list[@list.partition_point(one => one.memory_mb < least_mb)..] {
-    if sum.memory_mb > most_mb { break }
-    if sum.tail <= tail { return true }
-  }
-
-  false
+// No choice among the last `tail` instances fills more of this room.
+pub fn Sums.best_fit(self, room_mb: Int, tail: Int) -> Int {
+  if room_mb > @highest_mb { return room_mb }
+  fitting = @list[..@list.partition_point(sum => sum.memory_mb <= room_mb)]
+  fitting.last_where(sum => sum.tail <= tail)?.memory_mb else panic("the sum of none always fits")
 }
