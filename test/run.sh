@@ -36,5 +36,10 @@ expect_text out '3.  dns     stop on desk'
 expect_exit 2 "$PROGRAM" missing attic
 expect_text err 'no such file or folder'
 
+# The Go placer is in a folder beside the program.
+cp "$PROGRAM" alone
+expect_exit 2 ./alone "$example" attic
+expect_text err 'is missing'
+
 expect_exit 0 "$PROGRAM" --help
 expect_text out usage
