@@ -1,8 +1,12 @@
 # Notes
 
 ## Open questions about the spec
-- With `--late-stops`, which copy stays on when a move has room for either of two, but not both? The
-  ticket doesn't say. For now it's the one with the higher `stop_cost`, as the last rule here says.
+- Does rule 17 cover homes of more than three machines? It speaks of two that stay. With more, each
+  is tried as the one to shift from, but that's bin packing, so a very tight fit could be missed
+  within the limit. So could one on machines of over 600 GB. The output then says that it reached
+  its limit.
+- Does rule 19 count services or copies? For now it's taken to cover up to 100 machines and some
+  thousands of copies. The home itself takes memory that no limit bounds.
 
 ## Rules that must always hold
 1. No machine exceeds its memory at any step, counting a service in transit on both machines.
@@ -36,6 +40,8 @@
 17. At the default limit, if shifting small services from one staying machine to the other makes
     room for direct moves, I get a plan, and am not told to stop anything for it.
 18. An answer that doesn't mention the limit is the best that there is.
+19. At the default limit, a home of up to 100 services takes at most 650 MB to plan, and one of up
+    to 1,000 at most 1.5 GB, whatever the answer.
 
 ## Other rules
 - A home may have any number of machines, and not only three.

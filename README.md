@@ -48,15 +48,35 @@ isn't white space, such as a zero-width space.
 |-|-|
 | 0 | A plan was printed. |
 | 1 | There's no plan. The services that couldn't be placed are listed, with reasons. |
-| 2 | The file or the arguments are wrong. |
+| 2 | The file or the arguments are wrong, or part of the program is missing. |
 | 3 | The output couldn't be written. |
 | 4 | The search reached its limit with no plan, though there may be one. |
 
+## The search's limit
 A home of three machines and up to 100 services usually takes a fraction of a second. The search may
-reach its limit in one with more machines, or in a tight one of as few as 15 services, and then it
-says so. That takes a few seconds and up to about 650 MB, or more with hundreds of services: one
-home of 1,000 took 12 seconds and 1.5 GB. To let it go on, raise `--limit` from its default of
-2000000. Its memory grows in proportion.
+reach its limit, and then it says so. An answer that doesn't mention the limit is the best there is.
+
+These homes may reach it, with as few as 15 services:
+- **Those where large services are in each other's way,** so that the cheapest layout takes a detour
+  or can't be reached, and many small services could move too. Small ones that have the same memory,
+  data and devices add much less to the search than ones that differ.
+- **Those that only just fit, or don't,** especially with more than three machines, or with many
+  services that may stop.
+- **Those with hundreds of services,** if many of them have to move.
+
+Such a home usually still gets a plan, and is told that a cheaper one may exist. In particular, if
+shifting services from one machine that stays to the other makes room for direct moves, you get a
+plan that stops nothing. That's for three machines with up to 600 GB each. With more machines, or
+larger ones, a very tight shift could be missed.
+
+| At the default limit | Memory, whatever the answer | Time, if it reaches the limit |
+|-|-|-|
+| Up to 100 services | at most 650 MB | a few seconds |
+| Up to 1,000 services | at most 1.5 GB | up to about half a minute |
+
+The most that was measured, on up to 100 machines, is about 300 MB. The times are for up to ten
+machines. With dozens, and thousands of copies that may stop, it can take minutes. To let the search
+go on, raise `--limit` from its default of 2000000. Its time and memory grow in proportion.
 
 ## Stopping what you can spare
 If moves alone can't empty the machine, a plan may switch off copies of the services that you allow.
@@ -107,10 +127,11 @@ than it has to, so try a higher `--limit`.
     3.  dns     stop on desk
 
 It's the plan that you'd get without the option, with the same stops, and the same moves in the same
-order. A stop only comes before the end if a move needs its memory, or brings another copy of its
-service to its machine, and then it comes just before that move. If a move leaves room for only some
-copies to stay on, those with the highest `stop_cost` are tried first. Stops that come together are
-in the file's order.
+order. It never reorders moves to shorten a stop, so a service may be off during a long copy that
+could have come first. A stop only comes before the end if a move needs its memory, or brings
+another copy of its service to its machine, and then it comes just before that move. If a move
+leaves room for only some copies to stay on, those with the highest `stop_cost` are tried first, and
+then the file's order decides. Stops that come together are in the file's order.
 
 ## What's proved
 The proofs begin once the file's JSON has been decoded, and end before the answer is printed.
@@ -180,6 +201,12 @@ The program panics, and prints no answer, if either of these fails.
   its limit. All of the above is also compared with the exhaustive planner on 3,000 small homes with
   services to spare, at seven limits each. The search is run on 800 more of 40 services that need a
   third more memory than will be left, and the whole command is checked as below on 600 small ones.
+- **That many small services don't hide a plan.** 400 drawn homes that a shift would empty, and 40
+  where it has to be exact to the megabyte, must get a plan with no stops, at a twentieth of the
+  default limit. The exhaustive planner's answer must also be found on 2,000 small homes with alike
+  services, and on about 350 with two dozen alike apps added.
+- **The memory.** It's measured on the built program, on nine homes of up to 1,000 services. It's
+  also capped on 120 drawn ones of up to 80 machines, at a fiftieth of the limit and of the memory.
 - **That adding `stop_cost` and `min_copies` changes nothing if there was a plan already.** The
   outputs are compared on 1,500 small homes, at low limits and at the default.
 - **That `--late-stops` prints those steps and changes nothing else.** The outputs with and without
@@ -187,7 +214,8 @@ The program panics, and prints no answer, if either of these fails.
   Which copies stay on, when only some can, is also compared with a slow model on 2,000 drawn plans.
 - **The whole command, from the file to what's printed.** On 600 small drawn homes, and those 400,
   the printed steps are read back by name and followed. On the small ones, both summaries, the
-  listed services and every reason are checked too, including that room couldn't be made.
+  listed services and every reason are checked too, including that room couldn't be made. On 300,
+  listing each device twice must change nothing.
 - **The exit codes, and the sentences about the limit.** On 600 small homes, the command is run at
   each limit up to 100 that changes what the search finds, and has to say only what's true. If the
   other machines have too little memory in all, it has to say that there's no plan.

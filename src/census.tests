@@ -11,7 +11,7 @@ fn is_like_x(other: Instance) -> Bool {
   census_of(puzzle, [1, 2]) == census_of(puzzle, [2, 1])
 }
 
-test "services are alike if they have the same memory, data and hosts, and both or neither may stay" {
+test "alike services have the same memory, data and hosts, and both or neither may stay" {
   expect is_like_x(instance("y", 2, 2, 5))
   expect not is_like_x(instance("y", 3, 2, 5))
   expect not is_like_x(instance("y", 2, 2, 6))
