@@ -4,7 +4,8 @@
 // This is a branch and bound that gives each instance a machine in turn, or stops it, hardest to
 // place first.
 import ./home { Layout }
-import ./puzzle { Budget, Effort, Puzzle, Score, StopChoices }
+import ./puzzle { Budget, Puzzle, StopChoices }
+import ./score { Effort, Score }
 import ./sums { Sums }
 import ./tradeoffs { Tradeoffs }
 
@@ -55,8 +56,8 @@ pub fn best_layout(
 ) -> Packing {
   layout = puzzle.home.starting_layout(stops.certain)
   score = Score(puzzle.stranded(layout).size, Effort.of_stopping(puzzle.home, stops.certain))
-  start = Packing { layout, score, floor: Score(0, Effort {}) }
-  first = improve(puzzle, stops, source, start, min(bar, Score(1, Effort {})), edit budget)
+  start = Packing { layout, score, floor: Score.lowest() }
+  first = improve(puzzle, stops, source, start, min(bar, Score.bar_for_plans()), edit budget)
   if first.score.stranded == 0 or bar.stranded == 0 or first.floor >= bar { return first }
   improve(puzzle, stops, source, first, first.score, edit budget)
 }
@@ -288,7 +289,7 @@ fn Packer.least_score(self, puzzle: Puzzle, items: [Item], score: Score) -> Scor
     stranded += 1
   }
 
-  if excess_mb <= 0 { Score(stranded, Effort {}) } else { Score.worst() }
+  if excess_mb <= 0 { Score.stranding(stranded) } else { Score.worst() }
 }
 
 // A shift has to be found however tight it is. With two machines that stay, whatever doesn't go to
@@ -311,7 +312,7 @@ fn Packer.add_sums(edit self, puzzle: Puzzle, items: [Item], source: Size, edit 
 // Returns true if all of the items have to be placed, and can't fill the machines closely enough.
 fn Packer.lacks_room(self, puzzle: Puzzle, items: [Item], score: Score) -> Bool {
   sums = @sums else return false
-  if Score(score.stranded + 1, Effort {}) < @score_to_beat() { return false }
+  if Score.stranding(score.stranded + 1) < @score_to_beat() { return false }
 
   needed_mb = items[0].rest[@stopped_copies(puzzle, items[0].index)].least_memory()
   var usable_mb = 0

@@ -5,40 +5,6 @@ import ./home { Home, Instance, Move, equipped, has_devices, residents }
 import ./old_placer { OldPlacer }
 import ./safety
 
-// A lower cost of stops is better, then less data, and then fewer steps.
-pub data Effort { stop_cost: Int = 0, data_mb: Int = 0, steps: Int = 0 }
-
-pub Effort is Ordered
-
-pub fn Effort.of_moving(instance: Instance, times: Int = 1) -> Effort {
-  Effort { data_mb: times * instance.data_mb, steps: times }
-}
-
-pub fn Effort.of_stopping(home: Home, stops: [Size]) -> Effort {
-  Effort { stop_cost: home.cost_of(stops), steps: stops.size }
-}
-
-pub fn Effort.plus(self, other: Effort) -> Effort {
-  Effort {
-    stop_cost: @stop_cost + other.stop_cost,
-    data_mb: @data_mb + other.data_mb,
-    steps: @steps + other.steps,
-  }
-}
-
-// How good an ending is, where lower is better. `stranded` counts the instances that are left on
-// the machine. An ending that strands any is never carried out, so its effort doesn't count.
-pub type Score { pub readonly stranded: Int, pub readonly effort: Effort }
-
-pub Score is Ordered
-
-pub fn Score.new(stranded: Int, effort: Effort) -> Score {
-  Score { stranded, effort: if stranded == 0 { effort } else { Effort {} } }
-}
-
-// Every ending scores below this.
-pub fn Score.worst() -> Score { Score(Int.max_value(), Effort {}) }
-
 // Each stage of a search gives up once it has considered `limit` moves. `spent` adds up the stages.
 pub data Budget { limit: Int, spent: Int = 0 }
 

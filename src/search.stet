@@ -7,7 +7,8 @@
 import ./census { Census, Slots, Transfer }
 import ./home { Instance, Move }
 import ./packing
-import ./puzzle { Budget, Effort, Puzzle, Score, StopChoices }
+import ./puzzle { Budget, Puzzle, StopChoices }
+import ./score { Effort, Score }
 
 // The best ending that was found. No ending scores below `floor`.
 pub data Findings {

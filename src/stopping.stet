@@ -3,7 +3,8 @@
 // The best layout says which stops to try, and the search looks for moves after them. Those usually
 // match the layout's score. Other sets of stops are tried only if they don't.
 import ./packing
-import ./puzzle { Budget, Effort, Puzzle, Score, StopChoices }
+import ./puzzle { Budget, Puzzle, StopChoices }
+import ./score { Effort, Score }
 import ./search { Findings }
 
 // `floors` has the search's floor for each set of stops that's been tried.
@@ -17,11 +18,11 @@ pub fn find_steps(puzzle: Puzzle, limit: Int) -> Findings {
   if stoppable.is_empty() { return search.find_moves(puzzle, limit) }
 
   var budget = Budget { limit }
-  unstopped = search.find_moves_after(puzzle, [], Score(1, Effort {}), edit budget)
+  unstopped = search.find_moves_after(puzzle, [], Score.bar_for_plans(), edit budget)
   if unstopped.stranded.is_empty() { return unstopped }
 
   var chooser = Chooser { best: stop_stranded(puzzle, unstopped) }
-  var floor = Score(chooser.strand_fewest(puzzle, stoppable, limit), Effort {})
+  var floor = Score.stranding(chooser.strand_fewest(puzzle, stoppable, limit))
   if chooser.best.stranded.is_empty() {
     chooser.floors[unstopped.stops] = unstopped.floor
     budget = Budget { limit }

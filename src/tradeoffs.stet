@@ -1,6 +1,6 @@
 // What it takes to fit some instances into less and less memory, by stopping more of them. This is
 // a knapsack problem, solved for every amount of memory at once.
-import ./puzzle { Effort }
+import ./score { Effort }
 
 // One choice of stops. `memory_mb` is what the instances that keep running need.
 data Tradeoff { memory_mb: Int = 0, effort: Effort = Effort {} }
