@@ -4,6 +4,7 @@
 import cli
 import io
 import system
+import ./budget { Limit, default_limit }
 import ./choice
 import ./home { Home }
 import ./home_file
@@ -13,14 +14,12 @@ import ./report
 import ./search
 import ./stopping
 
-type Limit = Int where it >= 1
-
 // Plans an order of service moves that empties one machine.
 data Options {
-  file: cli.File,            // a JSON file that lists the machines and services
-  machine: Text,             // the machine to empty
-  limit: Limit = 2_000_000,  // how many moves a search may consider before it gives up
-  late_stops: Bool,          // put off each stop for as long as the moves allow
+  file: cli.File,                // a JSON file that lists the machines and services
+  machine: Text,                 // the machine to empty
+  limit: Limit = default_limit,  // how many moves a search may consider before it gives up
+  late_stops: Bool,              // put off each stop for as long as the moves allow
 }
 
 Options is cli.Cli { file as "HOME", machine as "MACHINE" }

@@ -886,9 +886,9 @@ fn check_job(job: Job, limit: Limit? = none) -> Printout {
   is_old_valid = printout.old_placer.contains(", copying ")
   puzzle = Puzzle(job.home, job.leaving)
   found = if is_old_valid {
-    search.find_moves(puzzle, limit else 2_000_000)
+    search.find_moves(puzzle, limit else default_limit)
   } else {
-    stopping.find_steps(puzzle, limit else 2_000_000)
+    stopping.find_steps(puzzle, limit else default_limit)
   }
 
   expect printout.mentions_limit() == not found.is_best()
@@ -1037,7 +1037,7 @@ test "saying what can be spared changes nothing in a plan, at any limit" with sc
       job = drawn.varied_job(u64(seed))
       spared = drawn.with_spares(job, u64(seed))
       plain = Job { ..job, home: Home.new(spared.home.machines, job.home.instances) }
-      for limit in turning_points(plain) + [2_000_000] {
+      for limit in turning_points(plain) + [default_limit] {
         printout = run_job(plain, limit)
         if printout.exit_code != 0 { continue }
         expect run_job(spared, limit) == printout
@@ -1110,7 +1110,7 @@ test "--late-stops only puts off the stops, at any limit" with scenarios {
   with_tool(() => {
     for seed in 0..600 {
       job = drawn.with_spares(drawn.varied_job(u64(seed)), u64(seed))
-      for limit in turning_points(job) + [2_000_000] {
+      for limit in turning_points(job) + [default_limit] {
         printouts.push(check_late_stops(job, limit))
       }
     }

@@ -3,8 +3,9 @@
 //
 // This is a branch and bound that gives each instance a machine in turn, or stops it, hardest to
 // place first.
+import ./budget { Budget }
 import ./home { Layout }
-import ./puzzle { Budget, Puzzle, StopChoices }
+import ./puzzle { Puzzle, StopChoices }
 import ./score { Effort, Score }
 import ./sums { Sums }
 import ./tradeoffs { Tradeoffs }
@@ -28,7 +29,7 @@ type Packer {
   best_layout: Layout,
   best_score: Score,
   bar: Score,
-  steps_left: Int,
+  budget: Budget,
   has_given_up: Bool = false,
   sums: Sums? = none,  // These are the items' sums, if it's looking for a shift.
   // The best score with which each number of items has left each amount of memory free.
@@ -80,7 +81,7 @@ fn improve(
     best_layout: known.layout,
     best_score: known.score,
     bar,
-    steps_left: budget.limit,
+    budget: budget.begin_stage(),
     most_reached: budget.limit / puzzle.home.machines.size.ceil_div(machines_per_step),
   }
 
@@ -94,7 +95,7 @@ fn improve(
     Effort.of_stopping(puzzle.home, stops.certain),
   )
   packer.pack(puzzle, items, stuck)
-  budget.spent += budget.limit - packer.steps_left
+  budget.end_stage(packer.budget)
   floor = if packer.has_given_up { max(known.floor, stuck) } else { packer.score_to_beat() }
   Packing { layout: packer.best_layout, score: packer.best_score, floor }
 }
@@ -155,7 +156,7 @@ fn add_tradeoffs(puzzle: Puzzle, stops: StopChoices, edit items: List<Item>, edi
         rest = rest.merged(without, budget.limit.ceil_div(lists))
       }
 
-      budget.spent += rest.count()
+      budget.spend(rest.count())
       items[at].rest.push(rest)
     }
   }
@@ -200,12 +201,12 @@ fn Packer.pack(edit self, puzzle: Puzzle, items: [Item], score: Score) {
 
   least = @least_score(puzzle, items, score)
   if least >= @score_to_beat() or @lacks_room(puzzle, items, score) { return }
-  if @steps_left == 0 {
+  if @budget.is_used_up() {
     @has_given_up = true
     return
   }
 
-  @steps_left -= 1
+  @budget.spend(1)
   if @is_repeat(puzzle, items, score) { return }
 
   if not item.may_stop(puzzle, @stopped_copies(puzzle, item.index)) {
@@ -305,7 +306,7 @@ fn Packer.add_sums(edit self, puzzle: Puzzle, items: [Item], source: Size, edit 
     highest_mb,
     budget.limit,
   )
-  budget.spent += sums.count()
+  budget.spend(sums.count())
   @sums = sums
 }
 

@@ -4,7 +4,7 @@ import ./model
 import ./samples { instance, machines, spare }
 
 fn pack(puzzle: Puzzle, limit: Int, optional: [Size] = []) -> Packing {
-  var budget = Budget { limit }
+  var budget = Budget(limit)
   best_layout(puzzle, StopChoices { optional }, Score.worst(), edit budget)
 }
 
@@ -56,7 +56,7 @@ test "it stops no more copies than can be spared" {
 test "a service with a copy too many isn't charged again for one that's certain to stop" {
   dns = List.filled_by(3, host => spare(instance("dns", 1, host), 5))
   start = Home.new(machines([9, 9, 9]), dns + [instance("x", 2, 1), instance("x", 2, 2)])
-  var budget = Budget { limit: 1000 }
+  var budget = Budget(1000)
   bar = Score(0, Effort { stop_cost: 6 })
   packed = best_layout(Puzzle(start, 0), StopChoices { certain: [1] }, bar, edit budget)
   expect packed.score == Score(0, Effort { stop_cost: 5, data_mb: 1, steps: 2 })

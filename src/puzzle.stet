@@ -5,9 +5,6 @@ import ./home { Home, Instance, Move, equipped, has_devices, residents }
 import ./old_placer { OldPlacer }
 import ./safety
 
-// Each stage of a search gives up once it has considered `limit` moves. `spent` adds up the stages.
-pub data Budget { limit: Int, spent: Int = 0 }
-
 // The sets of stops that have all of `certain`, and whichever of `optional` can be spared as well.
 pub data StopChoices { certain: List<Size> = [], optional: List<Size> = [] }
 

@@ -4,10 +4,11 @@
 // A real home has too many layouts to visit, so the search heads for the best one that fits, and
 // stops if it matches that one's score. But it accepts any ending that it comes to. Layouts with
 // the same census count as one.
+import ./budget { Budget, Limit }
 import ./census { Census, Slots, Transfer }
 import ./home { Instance, Move }
 import ./packing
-import ./puzzle { Budget, Puzzle, StopChoices }
+import ./puzzle { Puzzle, StopChoices }
 import ./score { Effort, Score }
 
 // The best ending that was found. No ending scores below `floor`.
@@ -63,9 +64,9 @@ type Search {
   waiting: Heap<Candidate> = Heap(),
 }
 
-// Stops nothing. Each stage gives up once it has considered `limit` moves.
-pub fn find_moves(puzzle: Puzzle, limit: Int) -> Findings {
-  var budget = Budget { limit }
+// Looks for the best ending that stops nothing.
+pub fn find_moves(puzzle: Puzzle, limit: Limit) -> Findings {
+  var budget = Budget(limit)
   find_moves_after(puzzle, [], Score.worst(), edit budget)
 }
 
@@ -105,7 +106,9 @@ pub fn find_moves_after(
       floor: best.floor,
     }
 
-    search.run(puzzle, Visit { spent, least, hash: 0, arrival: none }, edit budget)
+    var stage = budget.begin_stage()
+    search.run(puzzle, Visit { spent, least, hash: 0, arrival: none }, edit stage)
+    budget.end_stage(stage)
     best.floor = search.floor
     if search.ending is some(visit) { best = search.findings_at(puzzle, stops, visit) }
     if strategy is :greedy { best = with_shifts(puzzle, best, bar, edit budget) }
@@ -136,9 +139,9 @@ fn with_shifts(puzzle: Puzzle, take found: Findings, bar: Score, edit budget: Bu
     to_beat = min(best.score, bar)
     if source == puzzle.leaving or best.floor >= to_beat { continue }
 
-    var share = Budget { limit: budget.limit / machines }
+    var share = budget.begin_stage(shares: machines)
     packed = packing.best_layout(puzzle, stops, to_beat, edit share, source)
-    budget.spent += share.spent
+    budget.end_stage(share)
     if packed.score >= best.score { continue }
 
     var moves = List<Move>()
@@ -157,9 +160,8 @@ fn with_shifts(puzzle: Puzzle, take found: Findings, bar: Score, edit budget: Bu
 
 fn Search.run(edit self, puzzle: Puzzle, first: Visit, edit budget: Budget) {
   var census = @record(first) else panic("nothing has been seen yet")
-  spent_before = budget.spent
-  while budget.spent - spent_before < budget.limit and not @is_done() {
-    budget.spent += @explore(puzzle, census)
+  while not budget.is_used_up() and not @is_done() {
+    budget.spend(@explore(puzzle, census))
     census = @next_visit(puzzle) else {
       if @strategy is :thorough { @floor = @score_to_beat() }
       return

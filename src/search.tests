@@ -56,7 +56,7 @@ test "the room that a stop makes is used, and the stop is paid for" {
     spare(instance("games", 3, 1), 9),
   ])
 
-  var budget = Budget { limit: plenty }
+  var budget = Budget(plenty)
   found = find_moves_after(Puzzle(start, 0), [2, 3], Score.worst(), edit budget)
   expect replay.replay(start, 0, found.stops, found.moves).stops == [2, 3]
   expect found.score == Score(0, Effort { stop_cost: 11, data_mb: 701, steps: 4 })
@@ -64,7 +64,7 @@ test "the room that a stop makes is used, and the stop is paid for" {
 }
 
 test "a search that can't beat its bar says no more than that" {
-  var budget = Budget { limit: plenty }
+  var budget = Budget(plenty)
   bar = Score(0, Effort { data_mb: 3, steps: 9 })
   expect find_moves_after(Puzzle(needs_a_detour(), 0), [], bar, edit budget).floor == bar
 }

@@ -2,8 +2,9 @@
 //
 // The best layout says which stops to try, and the search looks for moves after them. Those usually
 // match the layout's score. Other sets of stops are tried only if they don't.
+import ./budget { Budget, Limit }
 import ./packing
-import ./puzzle { Budget, Puzzle, StopChoices }
+import ./puzzle { Puzzle, StopChoices }
 import ./score { Effort, Score }
 import ./search { Findings }
 
@@ -11,13 +12,13 @@ import ./search { Findings }
 type Chooser { best: Findings, floors: Map<List<Size>, Score> = Map() }
 
 // Finds the best stops and moves. If `search.find_moves` would find a plan, that's the answer.
-pub fn find_steps(puzzle: Puzzle, limit: Int) -> Findings {
+pub fn find_steps(puzzle: Puzzle, limit: Limit) -> Findings {
   stoppable = List
     .filled_by(puzzle.pieces.size, index => Size(index))
     .filter(index => puzzle.spare_copies(index) > 0)
   if stoppable.is_empty() { return search.find_moves(puzzle, limit) }
 
-  var budget = Budget { limit }
+  var budget = Budget(limit)
   unstopped = search.find_moves_after(puzzle, [], Score.bar_for_plans(), edit budget)
   if unstopped.stranded.is_empty() { return unstopped }
 
@@ -25,7 +26,7 @@ pub fn find_steps(puzzle: Puzzle, limit: Int) -> Findings {
   var floor = Score.stranding(chooser.strand_fewest(puzzle, stoppable, limit))
   if chooser.best.stranded.is_empty() {
     chooser.floors[unstopped.stops] = unstopped.floor
-    budget = Budget { limit }
+    budget = Budget(limit)
     floor = chooser.explore(puzzle, StopChoices { optional: stoppable }, edit budget)
     if chooser.best.score.effort.stop_cost > floor.effort.stop_cost {
       chooser.drop_stops(puzzle, limit)
@@ -36,9 +37,9 @@ pub fn find_steps(puzzle: Puzzle, limit: Int) -> Findings {
 }
 
 // Looks for any plan, whatever its stops cost. Returns how many instances at least are stranded.
-fn Chooser.strand_fewest(edit self, puzzle: Puzzle, stoppable: [Size], limit: Int) -> Int {
+fn Chooser.strand_fewest(edit self, puzzle: Puzzle, stoppable: [Size], limit: Limit) -> Int {
   instances = puzzle.home.instances
-  var budget = Budget { limit }, most = List<Size>()
+  var budget = Budget(limit), most = List<Size>()
   for index in stoppable.sorted_by(index => instances[index].host != puzzle.leaving) {
     if can_add(puzzle, most, index) { most.push(index) }
   }
@@ -70,7 +71,7 @@ fn Chooser.explore(edit self, puzzle: Puzzle, choices: StopChoices, edit budget:
   // Each other set agrees with that one as far as some instance, and differs there.
   var certain = copy choices.certain
   for at, index in choices.optional {
-    if @best.score <= target.floor or budget.spent >= budget.limit { return target.floor }
+    if @best.score <= target.floor or budget.is_used_up() { return target.floor }
 
     var others = StopChoices { certain, optional: choices.optional[at + 1..] }
     if chosen.has(index) {
@@ -95,16 +96,16 @@ fn Chooser.attempt(edit self, puzzle: Puzzle, stops: List<Size>, edit budget: Bu
   ending = stop_stranded(puzzle, found)
   if ending.score < @best.score { @best = ending }
   @floors[stops] = found.floor
-  budget.spent += stops.size  // They're kept, so the limit has to bound them too.
+  budget.spend(stops.size)  // They're kept, so the limit has to bound them too.
   found.floor
 }
 
 // The limit may have left a plan that stops far too much. This tries to do without each of its
 // stops in turn, costliest first, with a share of the limit for each.
-fn Chooser.drop_stops(edit self, puzzle: Puzzle, limit: Int) {
+fn Chooser.drop_stops(edit self, puzzle: Puzzle, limit: Limit) {
   stops = @best.stops.sorted_by(index => -puzzle.home.cost_of([index]))
   for index in stops {
-    var budget = Budget { limit: limit.ceil_div(stops.size) }
+    var budget = Budget(limit.ceil_div(stops.size))
     _ = @attempt(puzzle, @best.stops.filter(other => other != index), edit budget)
   }
 }

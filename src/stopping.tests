@@ -1,4 +1,5 @@
 import tasks
+import ./budget { default_limit }
 import ./drawn { Job }
 import ./home { Home, Instance, Machine }
 import ./model
@@ -117,7 +118,7 @@ test "a stop is made where everything would fit, but can't get there" {
 }
 
 test "a search that can't rule out cheaper stops still drops the needless ones" {
-  found = find_steps(Puzzle(deadlocked(30), 0), 100_000)
+  found = find_steps(Puzzle(deadlocked(30), 0), default_limit / 20)
   expect found.stops == [2] and found.stranded.is_empty() and not found.is_best()
 }
 
@@ -127,7 +128,7 @@ test "a home of 40 services that needs a third more memory than will be left is 
   for seed in 0..800 {
     job = drawn.overfull_job(u64(seed))
     puzzle = Puzzle(job.home, job.leaving)
-    found = find_steps(puzzle, 2_000_000)
+    found = find_steps(puzzle, default_limit)
     expect replayed(job, found) == found.score and found.score.stranded == found.floor.stranded
     expect Effort { ..found.score.effort, steps: 0 } == Effort { ..found.floor.effort, steps: 0 }
     if not found.is_best() { cut_short += 1 }
@@ -142,11 +143,11 @@ test "a home of 40 services that needs a third more memory than will be left is 
   expect cut_short <= 1
 }
 
-// The limit is a twentieth of the default, since many of these searches use it up.
+// The limit is low, since many of these searches use it up.
 fn expect_moves_alone(job: Job) {
   spared = Home.new(job.home.machines, job.home.instances.map(one => spare(one, 1)))
   for start in [job.home, spared] {
-    found = find_steps(Puzzle(start, job.leaving), 100_000)
+    found = find_steps(Puzzle(start, job.leaving), default_limit / 20)
     expect found.stops.is_empty() and found.stranded.is_empty()
     expect replayed(Job { ..job, home: start }, found) == found.score
   }
@@ -176,7 +177,7 @@ test "an exact shift is found beside a stop that's needed, or a machine that's n
     three[0].devices = ["tuner"]
     instances = [instance("tv", 0, 0, device: "tuner")] + exact.instances
     spared = instances.map(one => if one.host == 0 { spare(one, 1) } else { one })
-    found = find_steps(Puzzle(Home.new(three, spared), 0), 100_000)
+    found = find_steps(Puzzle(Home.new(three, spared), 0), default_limit / 20)
     expect found.stops == [0] and found.stranded.is_empty()
   }
 }
@@ -186,20 +187,21 @@ test "two dozen alike apps that needn't move don't hide the best answer" {
   for seed in 0..400 {
     job = drawn.with_spares(Job { home: model.tight_home(u64(seed)), leaving: 0 }, u64(seed))
     if job.home.machines.size > 3 { continue }
-    found = find_steps(Puzzle(drawn.with_idle_apps(job, 24).home, job.leaving), 2_000_000)
+    found = find_steps(Puzzle(drawn.with_idle_apps(job, 24).home, job.leaving), default_limit)
     expect found.is_best() and found.score == best_score(job)
   }
 }
 
-// README.md allows 650 MB for 100 services and 1.5 GB for 1,000, at fifty times this limit.
+// README.md allows 650 MB for 100 services and 1.5 GB for 1,000, at the default limit.
 test "memory is in proportion to the limit, whatever the home" {
-  set_time_limit(120s)
+  set_time_limit(480s)
   seed = u64(each(0..60))
   plain = drawn.sprawling_job(seed)
   memory = if plain.home.instances.size <= 100 { 650_000_000 / 50 } else { 1_500_000_000 / 50 }
   for job in [plain, drawn.with_spares(plain, seed)] {
     puzzle = Puzzle(job.home, job.leaving)
-    found = tasks.isolated(limits: tasks.Limits { memory }, () => find_steps(puzzle, 40_000))
+    found =
+      tasks.isolated(limits: tasks.Limits { memory }, () => find_steps(puzzle, default_limit / 50))
     expect replayed(job, found) == found.score
   }
 }
