@@ -18,14 +18,15 @@ pub data Packing { layout: Layout, score: Score, floor: Score }
 data Item { index: Size, choices: List<Size>, is_optional: Bool, rest: List<Tradeoffs> = [] }
 
 fn Item.may_stop(self, puzzle: Puzzle, stopped_copies: Int) -> Bool {
-  @is_optional and stopped_copies < puzzle.spare_copies(@index)
+  @is_optional and stopped_copies < puzzle.stoppable_copies(@index)
 }
 
 type Packer {
   hosts: Layout,  // An instance has none until it's been given a machine.
   is_stopped: List<Bool>,
   free: List<Int>,
-  spare: List<Int>,  // What would be free if the instances with no machine stayed where they began.
+  // What would be free if the instances with no machine stayed where they began.
+  unclaimed: List<Int>,
   best_layout: Layout,
   best_score: Score,
   bar: Score,
@@ -77,7 +78,7 @@ fn improve(
     hosts: layout,
     is_stopped: layout.map(host => host is none),
     free: puzzle.free_memory(layout),
-    spare: puzzle.free_memory(layout),
+    unclaimed: puzzle.free_memory(layout),
     best_layout: known.layout,
     best_score: known.score,
     bar,
@@ -105,7 +106,7 @@ fn Packer.score_to_beat(self) -> Score { min(@best_score, @bar) }
 fn movable_items(puzzle: Puzzle, stops: StopChoices, source: Size?) -> List<Item> {
   instances = puzzle.home.instances
   emptiest = puzzle.home.starting_layout(stops.certain + stops.optional)
-  spare_mb = puzzle.free_memory(emptiest).sum()
+  total_free_mb = puzzle.free_memory(emptiest).sum()
   var items = List<Item>()
   for index, piece in puzzle.pieces {
     start = instances[index].host
@@ -113,11 +114,11 @@ fn movable_items(puzzle: Puzzle, stops: StopChoices, source: Size?) -> List<Item
     if stops.certain.has(index) { continue }
     is_optional = emptiest[index] is none
     is_stuck = start == puzzle.leaving
-      and spare_machines(puzzle, index) < 0
+      and surplus_hosts(puzzle, index) < 0
       and piece.siblings.all(sibling => emptiest[sibling] is not none)
 
     // Moves never change the total of free memory, so what needs more than that can never move.
-    is_fixed = is_stuck or instances[index].memory_mb > spare_mb or piece.hosts == [start]
+    is_fixed = is_stuck or instances[index].memory_mb > total_free_mb or piece.hosts == [start]
     if is_fixed and not is_optional { continue }
 
     may_stay = if source is none { piece.may_stay } else { start == puzzle.leaving }
@@ -129,7 +130,7 @@ fn movable_items(puzzle: Puzzle, stops: StopChoices, source: Size?) -> List<Item
   // need. The name keeps a service's copies together, which `is_repeat` and `rest` rely on.
   items.sort_by(
     item => (
-      spare_machines(puzzle, item.index) > 0,
+      surplus_hosts(puzzle, item.index) > 0,
       puzzle.pieces[item.index].hosts.size,
       -Int(instances[item.index].memory_mb),
       instances[item.index].service[..],
@@ -142,12 +143,12 @@ fn movable_items(puzzle: Puzzle, stops: StopChoices, source: Size?) -> List<Item
 // Fills in each item's `rest`, keeping no more tradeoffs in all than about the limit.
 fn add_tradeoffs(puzzle: Puzzle, stops: StopChoices, edit items: List<Item>, edit budget: Budget) {
   instances = puzzle.home.instances
-  lists = items.sum(item => puzzle.spare_copies(item.index) + 1)
+  lists = items.sum(item => puzzle.stoppable_copies(item.index) + 1)
   for at in reverse 0..items.size {
     index = items[at].index
     instance = instances[index]
     moving = if instance.host == puzzle.leaving { Effort.of_moving(instance) } else { Effort {} }
-    for stopped in 0..=puzzle.spare_copies(index) {
+    for stopped in 0..=puzzle.stoppable_copies(index) {
       var rest =
         tradeoffs_after(puzzle, stops, items[at..], stopped).plus(instance.memory_mb, moving)
       if items[at].may_stop(puzzle, stopped) {
@@ -177,13 +178,13 @@ fn tradeoffs_after(puzzle: Puzzle, stops: StopChoices, items: [Item], stopped: I
 
   // A service with too many copies for the machines can't avoid the cost of a stop.
   owes_a_stop =
-    stopped == 0 and spare_machines(puzzle, index) < 0 and puzzle.spare_copies(index) > 0
+    stopped == 0 and surplus_hosts(puzzle, index) < 0 and puzzle.stoppable_copies(index) > 0
   if owes_a_stop { later.plus(0, Effort.of_stopping(puzzle.home, [index])) } else { later }
 }
 
 // Returns how many more machines will be able to run the service than it has copies. That's at
 // least -1, since each copy began on a machine of its own.
-fn spare_machines(puzzle: Puzzle, index: Size) -> Int {
+fn surplus_hosts(puzzle: Puzzle, index: Size) -> Int {
   piece = puzzle.pieces[index]
   piece.hosts.count(host => host != puzzle.leaving) - (piece.siblings.size + 1)
 }
@@ -235,8 +236,9 @@ fn Packer.pack_running(edit self, puzzle: Puzzle, items: [Item], score: Score) {
   instance = puzzle.home.instances[item.index]
 
   // A good layout prunes the rest, so start with the choices that displace nothing.
-  choices =
-    item.choices.sorted_by(host => (host == puzzle.leaving, host != instance.host, -@spare[host]))
+  choices = item.choices.sorted_by(
+    host => (host == puzzle.leaving, host != instance.host, -@unclaimed[host])
+  )
   for host in choices {
     if instance.memory_mb > @free[host] { continue }
     if puzzle.pieces[item.index].siblings.any(sibling => @hosts[sibling] == host) { continue }
@@ -253,16 +255,16 @@ fn Packer.place(edit self, puzzle: Puzzle, index: Size, host: Size) {
   instance = puzzle.home.instances[index]
   @hosts[index] = host
   @free[host] -= instance.memory_mb
-  @spare[host] -= instance.memory_mb
-  @spare[instance.host] += instance.memory_mb
+  @unclaimed[host] -= instance.memory_mb
+  @unclaimed[instance.host] += instance.memory_mb
 }
 
 fn Packer.lift(edit self, puzzle: Puzzle, index: Size) {
   host = @hosts[index].take() else panic("only a placed instance is lifted")
   instance = puzzle.home.instances[index]
   @free[host] += instance.memory_mb
-  @spare[host] += instance.memory_mb
-  @spare[instance.host] -= instance.memory_mb
+  @unclaimed[host] += instance.memory_mb
+  @unclaimed[instance.host] -= instance.memory_mb
 }
 
 // No way of placing the items scores below this.

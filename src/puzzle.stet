@@ -118,7 +118,7 @@ fn Puzzle.copies_needed(self, index: Size) -> Int {
 }
 
 // Returns how many copies of the instance's service may stop.
-pub fn Puzzle.spare_copies(self, index: Size) -> Int {
+pub fn Puzzle.stoppable_copies(self, index: Size) -> Int {
   1 + @pieces[index].siblings.size - @copies_needed(index)
 }
 

@@ -15,7 +15,7 @@ type Chooser { best: Findings, floors: Map<List<Size>, Score> = Map() }
 pub fn find_steps(puzzle: Puzzle, limit: Limit) -> Findings {
   stoppable = List
     .filled_by(puzzle.pieces.size, index => Size(index))
-    .filter(index => puzzle.spare_copies(index) > 0)
+    .filter(index => puzzle.stoppable_copies(index) > 0)
   if stoppable.is_empty() { return search.find_moves(puzzle, limit) }
 
   var budget = Budget(limit)
@@ -128,5 +128,5 @@ fn stop_stranded(puzzle: Puzzle, found: Findings) -> Findings {
 }
 
 fn can_add(puzzle: Puzzle, stops: [Size], index: Size) -> Bool {
-  puzzle.copies_among(stops, index) < puzzle.spare_copies(index)
+  puzzle.copies_among(stops, index) < puzzle.stoppable_copies(index)
 }
