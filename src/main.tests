@@ -2,6 +2,7 @@
 import shlex
 import server/scenarios { CommandResult, run_command, start_command }
 import ./drawn { Job }
+import ./findings { Findings }
 import ./home { Instance, Machine, Move }
 import ./model
 import ./reader { Followed, Printout }
@@ -813,7 +814,7 @@ fn run_job(job: Job, limit: Limit?, flag: Str = "") -> Printout {
 }
 
 // Follows the printed steps, and checks that they're those of the planner that's named.
-fn check_plan(job: Job, printout: Printout, found: search.Findings, old_moves: [Move]) -> Followed {
+fn check_plan(job: Job, printout: Printout, found: Findings, old_moves: [Move]) -> Followed {
   followed = reader.follow(job, printout.rows)
   name = job.leaving_name()
   if printout.heading == "To empty {name}, follow the old placer's plan, one move at a time:" {

@@ -5,9 +5,6 @@ import ./home { Home, Instance, Move, equipped, has_devices, residents }
 import ./old_placer { OldPlacer }
 import ./safety
 
-// The sets of stops that have all of `certain`, and whichever of `optional` can be spared as well.
-pub data StopChoices { certain: List<Size> = [], optional: List<Size> = [] }
-
 // `hosts` are the machines that pass the device filter. `siblings` are the service's other copies.
 // `may_stay` is true if the service began on the machine that's leaving, since no other service
 // should be reported as stranded there.

@@ -1,11 +1,11 @@
 // Words the results for the person who will make the moves.
 import unicode
 import ./choice { Choice, Planner, Verdict }
+import ./findings { Findings }
 import ./home { Home, Move }
 import ./puzzle { Puzzle }
 import ./replay { Objection, Plan }
 import ./schedule { Step }
-import ./search { Findings }
 
 // Says how each planner did, and then gives the winning plan or the services that are stranded.
 // `unplaced` are the services that the old placer gave up on, and `stranded` are the instances that

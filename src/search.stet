@@ -6,24 +6,13 @@
 // the same census count as one.
 import ./budget { Budget, Limit }
 import ./census { Census, Slots, Transfer }
+import ./findings { Findings }
 import ./home { Instance, Move }
 import ./packing
-import ./puzzle { Puzzle, StopChoices }
+import ./packing_list { StopChoices }
+import ./puzzle { Puzzle }
 import ./score { Effort, Score }
-
-// The best ending that was found. No ending scores below `floor`.
-pub data Findings {
-  stops: List<Size>,
-  moves: List<Move>,
-  stranded: List<Size>,
-  score: Score,
-  floor: Score,
-}
-
-// Returns false if the search reached its limit before it had ruled out a better ending.
-pub fn Findings.is_best(self) -> Bool { @score <= @floor }
-
-pub fn Findings.is_impossible(self) -> Bool { @floor.stranded > 0 }
+import ./shift
 
 // A greedy search takes whichever move leaves the least to do, to have some plan early. A thorough
 // one is A*, so it comes to each layout by the cheapest way, and can rule out a better ending. If
@@ -111,7 +100,7 @@ pub fn find_moves_after(
     budget.end_stage(stage)
     best.floor = search.floor
     if search.ending is some(visit) { best = search.findings_at(puzzle, stops, visit) }
-    if strategy is :greedy { best = with_shifts(puzzle, best, bar, edit budget) }
+    if strategy is :greedy { shift.improve(puzzle, edit best, bar, edit budget) }
   }
 
   best
@@ -124,38 +113,6 @@ fn largest_small(puzzle: Puzzle, layout: [Size?]) -> Int? {
   }
 
   sizes.sorted_by(size => -size).get(most_large)
-}
-
-// Looks for a better ending that shifts services off one machine that stays, and then makes direct
-// moves off the one that's leaving. Each machine has a turn, and a share of the limit.
-//
-// Any such layout that fits can be reached, since that machine loses before it gains, and the
-// others only gain. So this needs no search of moves, where many small services can hide a plan.
-fn with_shifts(puzzle: Puzzle, take found: Findings, bar: Score, edit budget: Budget) -> Findings {
-  stops = StopChoices { certain: found.stops }
-  var best = found
-  machines = puzzle.home.machines.size
-  for source in 0..machines {
-    to_beat = min(best.score, bar)
-    if source == puzzle.leaving or best.floor >= to_beat { continue }
-
-    var share = budget.begin_stage(shares: machines)
-    packed = packing.best_layout(puzzle, stops, to_beat, edit share, source)
-    budget.end_stage(share)
-    if packed.score >= best.score { continue }
-
-    var moves = List<Move>()
-    for index, instance in puzzle.home.instances {
-      if packed.layout[index] is some(to) and to != instance.host {
-        moves.push(Move { instance: index, from: instance.host, to })
-      }
-    }
-
-    moves.sort_by(move => move.from == puzzle.leaving)
-    best = Findings { ..best, moves, stranded: puzzle.stranded(packed.layout), score: packed.score }
-  }
-
-  best
 }
 
 fn Search.run(edit self, puzzle: Puzzle, first: Visit, edit budget: Budget) {

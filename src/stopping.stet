@@ -3,10 +3,12 @@
 // The best layout says which stops to try, and the search looks for moves after them. Those usually
 // match the layout's score. Other sets of stops are tried only if they don't.
 import ./budget { Budget, Limit }
+import ./findings { Findings }
 import ./packing
-import ./puzzle { Puzzle, StopChoices }
+import ./packing_list { StopChoices }
+import ./puzzle { Puzzle }
 import ./score { Effort, Score }
-import ./search { Findings }
+import ./search
 
 // `floors` has the search's floor for each set of stops that's been tried.
 type Chooser { best: Findings, floors: Map<List<Size>, Score> = Map() }
