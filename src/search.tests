@@ -1,5 +1,5 @@
 import ./drawn
-import ./home { Home }
+import ./home { Home, Instance }
 import ./model { Optimum }
 import ./replay
 import ./samples { instance, machines, move, spare }
