@@ -1,7 +1,8 @@
 // What it means for a plan's stops and moves to be safe. Only claims use these definitions.
 //
-// `stops` are the instances that are switched off before any move. Step n is the time during which
-// moves[n] is under way. The step after the last move is the home at rest.
+// Step n is the time during which moves[n] is under way. The step after the last move is the home
+// at rest. `stops` are the instances that count as switched off. For one step, those are the stops
+// that have been made by then. A whole plan is judged as if all of its stops came first.
 import ./home { Home, Move }
 
 // Returns the machine that an instance is on once these moves have finished.
