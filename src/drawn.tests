@@ -4,10 +4,22 @@ import random { Rng }
 import ./home { Home, Instance, Machine }
 import ./model
 import ./samples
+import ./score { Effort, Score }
 
 pub data Job { home: Home, leaving: Size }
 
 pub fn Job.leaving_name(self) -> Str { @home.machines[@leaving].name }
+
+// Returns the model's answer as a score, for a home that's small enough.
+pub fn Job.best_score(self) -> Score {
+  best = model.optimum(@home, @leaving)
+  effort = Effort { stop_cost: best.stop_cost, data_mb: best.data_mb, steps: best.steps }
+  score = Score(best.stranded, effort)
+
+  // The planners make their scores in the same way, so a slip there mustn't change both sides.
+  expect score.stranded == best.stranded and score.effort == effort
+  score
+}
 
 const device_names: List<Text> = ["gpu", "zigbee", "usb disk"]
 
@@ -64,6 +76,45 @@ pub fn varied_job(seed: u64) -> Job {
   }
 
   Job { home: Home.new(machines, instances), leaving }
+}
+
+// Returns a home of two to four machines, with up to seven instances. The machines that stay have
+// about enough room for those of machine 0, which is when the order of moves matters most.
+pub fn tight_job(seed: u64) -> Job {
+  var rng = random.new(seed)
+  count = [2, 3, 3, 3, 3, 3, 3, 4][rng.below(8)]
+  var machines = samples.machines(List.filled(count, u32(0))), instances = List<Instance>()
+  for edit machine in machines {
+    if rng.below(3) > 0 { machine.devices.push("gpu") }
+  }
+
+  for number in 0..4 + rng.below(4) {
+    host = Size(if number < count { number } else { rng.below(count) })
+    if number > 0 and rng.below(6) == 0 {
+      twin = Instance { ..instances[rng.below(instances.size)], host }
+      is_taken = instances.any(other => other.service == twin.service and other.host == host)
+      if not is_taken and machines[host].missing_device(twin) is none { instances.push(twin) }
+    } else {
+      instances.push(Instance {
+        service: "s{number}",
+        memory_mb: u32(if host == 0 { rng.below(6) } else { 3 + rng.below(10) }),
+        data_mb: u32(rng.below(3) * rng.below(10)),
+        devices: if rng.below(8) == 0 { machines[host].devices } else { [] },
+        host,
+      })
+    }
+  }
+
+  for instance in instances {
+    machines[instance.host].memory_mb += instance.memory_mb
+    if instance.host == 0 {
+      for _ in 0..instance.memory_mb { machines[1 + rng.below(count - 1)].memory_mb += 1 }
+    }
+  }
+
+  machines[0].memory_mb += u32(rng.below(16))
+  machines[1].memory_mb += u32(rng.below(2))
+  Job { home: Home.new(machines, instances), leaving: 0 }
 }
 
 // Lets about half of the services stop, with costs that often tie. In half of the homes, it also

@@ -1,8 +1,5 @@
-// A slow and obvious planner, written from the spec, and small homes to try it on. It shares no
-// logic with the real one.
-import random
-import ./home { Home, Instance, Machine, Move }
-import ./samples { machines }
+// A slow and obvious planner, written from the spec. It shares no logic with the real one.
+import ./home { Home, Instance, Move }
 import ./schedule { Step }
 
 // The fewest services that can be left on the machine, and the least cost of stops, then data and
@@ -164,43 +161,4 @@ pub fn late_order(home: Home, stops: [Size], moves: [Move]) -> List<Step> {
   }
 
   steps
-}
-
-// Returns a home of two to four machines, with up to seven instances. The machines that stay have
-// about enough room for those of machine 0, which is when the order of moves matters most.
-pub fn tight_home(seed: u64) -> Home {
-  var rng = random.new(seed)
-  count = [2, 3, 3, 3, 3, 3, 3, 4][rng.below(8)]
-  var all: List<Machine> = machines(List.filled(count, u32(0))), instances = List<Instance>()
-  for edit machine in all {
-    if rng.below(3) > 0 { machine.devices.push("gpu") }
-  }
-
-  for number in 0..4 + rng.below(4) {
-    host = Size(if number < count { number } else { rng.below(count) })
-    if number > 0 and rng.below(6) == 0 {
-      twin = Instance { ..instances[rng.below(instances.size)], host }
-      is_taken = instances.any(other => other.service == twin.service and other.host == host)
-      if not is_taken and all[host].missing_device(twin) is none { instances.push(twin) }
-    } else {
-      instances.push(Instance {
-        service: "s{number}",
-        memory_mb: u32(if host == 0 { rng.below(6) } else { 3 + rng.below(10) }),
-        data_mb: u32(rng.below(3) * rng.below(10)),
-        devices: if rng.below(8) == 0 { all[host].devices } else { [] },
-        host,
-      })
-    }
-  }
-
-  for instance in instances {
-    all[instance.host].memory_mb += instance.memory_mb
-    if instance.host == 0 {
-      for _ in 0..instance.memory_mb { all[1 + rng.below(count - 1)].memory_mb += 1 }
-    }
-  }
-
-  all[0].memory_mb += u32(rng.below(16))
-  all[1].memory_mb += u32(rng.below(2))
-  Home.new(all, instances)
 }

@@ -1,14 +1,13 @@
 import ./drawn
 import ./home { Home }
-import ./model
-import ./samples { instance, machines, spare }
+import ./samples { instance, machines, plenty, spare }
 
 fn pack(puzzle: Puzzle, limit: Int, optional: [Size] = []) -> Packing {
   var budget = Budget(limit)
   best_layout(puzzle, StopChoices { optional }, Score.worst(), edit budget)
 }
 
-fn pack_first(start: Home) -> Packing { pack(Puzzle(start, 0), 1_000_000) }
+fn pack_first(start: Home) -> Packing { pack(Puzzle(start, 0), plenty) }
 
 test "it makes room by moving the service with less data" {
   start = Home.new(machines([4, 4, 4]), [
@@ -62,15 +61,10 @@ test "a service with a copy too many isn't charged again for one that's certain 
   expect packed.score == Score(0, Effort { stop_cost: 5, data_mb: 1, steps: 2 })
 }
 
-fn compare_with_model(start: Home, leaving: Size) {
-  packed = pack(Puzzle(start, leaving), 1_000_000)
-  plan = model.optimum(start, leaving)
-  expect packed.floor == packed.score
-  expect packed.score <= Score(plan.stranded, Effort { data_mb: plan.data_mb, steps: plan.steps })
-}
-
 test "no plan of the model's beats the best layout" (seed: u64) {
-  compare_with_model(model.tight_home(seed), 0)
-  job = drawn.varied_job(seed)
-  compare_with_model(job.home, job.leaving)
+  for job in [drawn.tight_job(seed), drawn.varied_job(seed)] {
+    packed = pack(Puzzle(job.home, job.leaving), plenty)
+    expect packed.floor == packed.score
+    expect packed.score <= job.best_score()
+  }
 }

@@ -1,6 +1,9 @@
 // Short ways to write machines, services and moves in tests.
 import ./home { Instance, Machine, Megabytes, Move, StopCost }
 
+// A limit that the small homes never reach.
+pub const plenty = 1_000_000
+
 // Returns machines named a, b, c and so on, with this much memory and no devices.
 pub fn machines(memory_mb: [Megabytes]) -> List<Machine> {
   names = ["a", "b", "c", "d", "e"]

@@ -4,6 +4,7 @@ import ./home { Instance, Machine, Megabytes }
 import ./model
 import ./replay
 import ./samples { instance, machines, move, spare }
+import ./tally { Tally }
 
 // Returns the late order of a plan that empties a.
 fn late(memory_mb: [Megabytes], instances: [Instance], stops: [Size], moves: [Move]) -> List<Step> {
@@ -116,17 +117,17 @@ test "late stops agree with the model on any plan" (seed: u64) {
 
 test "late stops agree with the model on plans that have them in every position" {
   set_time_limit(120s)
-  var kinds = Map<Text, Int>()
+  var kinds = Tally()
   for seed in 0..2000 {
     steps = compare_with_model(random_plan(u64(seed)))
     runs = steps.split_where(step => step is :move(_)).map(run => run.size)
     if runs.size < 3 { continue }
     between = runs[1..runs.size - 1]
-    if runs[0] > 0 { kinds.increment("first") }
-    if runs[runs.size - 1] > 0 { kinds.increment("last") }
-    if between.any(size => size >= 2) { kinds.increment("together") }
-    if between.count(size => size > 0) >= 3 { kinds.increment("spread out") }
+    if runs[0] > 0 { kinds.add("first") }
+    if runs[runs.size - 1] > 0 { kinds.add("last") }
+    if between.any(size => size >= 2) { kinds.add("together") }
+    if between.count(size => size > 0) >= 3 { kinds.add("spread out") }
   }
 
-  for kind in ["first", "last", "together", "spread out"] { expect (kinds.get(kind) else 0) >= 50 }
+  kinds.expect_at_least(50, ["first", "last", "together", "spread out"])
 }

@@ -1,10 +1,8 @@
-import ./drawn
+import ./drawn { Job }
 import ./home { Home, Instance }
-import ./model { Optimum }
 import ./replay
-import ./samples { instance, machines, move, spare }
-
-const plenty = 1_000_000
+import ./samples { instance, machines, move, plenty, spare }
+import ./tally { Tally }
 
 fn empty_first(start: Home) -> Findings { find_moves(Puzzle(start, 0), plenty) }
 
@@ -70,14 +68,13 @@ test "a search that can't beat its bar says no more than that" {
 }
 
 // Returns what was found, once it has been compared with the model.
-fn compare_with_model(start: Home, leaving: Size = 0) -> Findings {
-  found = find_moves(Puzzle(start, leaving), plenty)
-  effort = found.score.effort
+fn compare_with_model(job: Job) -> Findings {
+  found = find_moves(Puzzle(job.home, job.leaving), plenty)
+  truth = job.best_score()
   expect found.is_best()
-  expect Optimum { stranded: found.stranded.size, data_mb: effort.data_mb, steps: effort.steps }
-    == model.optimum(start, leaving)
+  expect found.score == truth and found.stranded.size == truth.stranded
   if found.stranded.is_empty() {
-    expect replay.replay(start, leaving, [], found.moves).data_mb == effort.data_mb
+    expect replay.replay(job.home, job.leaving, [], found.moves).data_mb == truth.effort.data_mb
   }
 
   found
@@ -88,7 +85,7 @@ fn compare_with_model(start: Home, leaving: Size = 0) -> Findings {
 test "if memory is short, the one large service is listed and not the small ones too" {
   start =
     Home.new(machines([14, 2]), [instance("x", 1, 0), instance("y", 1, 0), instance("z", 5, 0)])
-  expect compare_with_model(start).stranded == [2]
+  expect compare_with_model(Job { home: start, leaving: 0 }).stranded == [2]
 }
 
 test "a service from another machine isn't listed, though it could be the one left" {
@@ -105,7 +102,8 @@ test "a service from another machine isn't listed, though it could be the one le
     instance("photos", 10, 2),
   ])
 
-  expect compare_with_model(start).stranded.map(index => start.instances[index].service) == ["dns"]
+  found = compare_with_model(Job { home: start, leaving: 0 })
+  expect found.stranded.map(index => start.instances[index].service) == ["dns"]
 }
 
 test "services with no data aren't moved more often than they have to be" {
@@ -119,20 +117,19 @@ test "services with no data aren't moved more often than they have to be" {
     instance("z", 9, 1, 80),
   ])
 
-  expect compare_with_model(start, 2).stranded.is_empty()
+  expect compare_with_model(Job { home: start, leaving: 2 }).stranded.is_empty()
 }
 
 test "it agrees with the model on any small home" (seed: u64) {
-  _ = compare_with_model(model.tight_home(seed))
-  job = drawn.varied_job(seed)
-  _ = compare_with_model(job.home, job.leaving)
+  _ = compare_with_model(drawn.tight_job(seed))
+  _ = compare_with_model(drawn.varied_job(seed))
 }
 
 test "it agrees with the model on homes that include detours and dead ends" {
   set_time_limit(120s)
   var detours = 0, dead_ends = 0
   for seed in 0..1500 {
-    found = compare_with_model(model.tight_home(u64(seed)))
+    found = compare_with_model(drawn.tight_job(u64(seed)))
     if Set.of(found.moves.map(step => step.instance)).size < found.moves.size { detours += 1 }
     if not found.stranded.is_empty() { dead_ends += 1 }
   }
@@ -143,39 +140,36 @@ test "it agrees with the model on homes that include detours and dead ends" {
 
 test "it agrees with the model whichever machine leaves, with several devices and copies" {
   set_time_limit(120s)
-  var kinds = Map<Text, Int>()
+  var kinds = Tally()
   for seed in 0..1500 {
     job = drawn.varied_job(u64(seed))
-    found = compare_with_model(job.home, job.leaving)
-    kinds.increment("machine {job.leaving}")
+    found = compare_with_model(job)
+    kinds.add("machine {job.leaving}")
     if not found.stranded.is_empty() {
-      kinds.increment("dead end")
+      kinds.add("dead end")
       continue
     }
 
     moved = Set.of(found.moves.map(step => step.instance)).map(index => job.home.instances[index])
-    if moved.size < found.moves.size { kinds.increment("detour") }
-    if moved.any(one => one.devices.size >= 2) { kinds.increment("several devices") }
+    if moved.size < found.moves.size { kinds.add("detour") }
+    if moved.any(one => one.devices.size >= 2) { kinds.add("several devices") }
     if moved.any(one => job.home.instances.count(other => other.service == one.service) >= 2) {
-      kinds.increment("several copies")
+      kinds.add("several copies")
     }
   }
 
-  for kind in [
+  kinds.expect_at_least(20, [
     "machine 0", "machine 3", "dead end", "detour", "several devices", "several copies",
-  ] {
-    expect (kinds.get(kind) else 0) >= 20
-  }
+  ])
 }
 
 test "a search that's cut short claims no more than is true" {
   set_time_limit(120s)
   for seed in 0..300 {
-    start = model.tight_home(u64(seed))
-    optimum = model.optimum(start, 0)
-    truth = Score(optimum.stranded, Effort { data_mb: optimum.data_mb, steps: optimum.steps })
+    job = drawn.tight_job(u64(seed))
+    truth = job.best_score()
     for limit in [1, 3, 10, 30, 100] {
-      found = find_moves(Puzzle(start, 0), limit)
+      found = find_moves(Puzzle(job.home, job.leaving), limit)
       expect found.floor <= truth <= found.score
     }
   }

@@ -2,31 +2,18 @@ import tasks
 import ./budget { default_limit }
 import ./drawn { Job }
 import ./home { Home, Instance, Machine }
-import ./model
 import ./replay
-import ./samples { instance, machines, spare }
-
-const plenty = 1_000_000
+import ./samples { instance, machines, plenty, spare }
+import ./tally { Tally }
 
 fn small_jobs(seed: u64) -> List<Job> {
-  [Job { home: model.tight_home(seed), leaving: 0 }, drawn.varied_job(seed)].map(
-    job => drawn.with_spares(job, seed)
-  )
-}
-
-fn best_score(job: Job) -> Score {
-  best = model.optimum(job.home, job.leaving)
-  Score(best.stranded, Effort {
-    stop_cost: best.stop_cost,
-    data_mb: best.data_mb,
-    steps: best.steps,
-  })
+  [drawn.tight_job(seed), drawn.varied_job(seed)].map(job => drawn.with_spares(job, seed))
 }
 
 // Returns what's found with plenty of time, once it and what's found with less have been compared
 // with the model.
 fn compare_with_model(job: Job) -> Findings {
-  truth = best_score(job)
+  truth = job.best_score()
   puzzle = Puzzle(job.home, job.leaving)
   for limit in [1, 3, 10, 30, 100, 300] {
     hurried = find_steps(puzzle, limit)
@@ -56,36 +43,33 @@ test "it agrees with the model on any small home" (seed: u64) {
 
 test "it agrees with the model on homes that need each kind of stop" {
   set_time_limit(120s)
-  var kinds = Map<Text, Int>()
+  var kinds = Tally()
   for seed in 0..1500 {
     for job in small_jobs(u64(seed)) {
       found = compare_with_model(job)
       stopped = found.stops.map(index => job.home.instances[index])
       if stopped.is_empty() { continue }
       if not found.stranded.is_empty() {
-        kinds.increment("dead end")
+        kinds.add("dead end")
         continue
       }
 
-      if stopped.size >= 2 { kinds.increment("several") }
-      if stopped.any(one => one.host != job.leaving) { kinds.increment("elsewhere") }
-      if stopped.any(one => one.min_copies > 0) { kinds.increment("some copies") }
+      if stopped.size >= 2 { kinds.add("several") }
+      if stopped.any(one => one.host != job.leaving) { kinds.add("elsewhere") }
+      if stopped.any(one => one.min_copies > 0) { kinds.add("some copies") }
       if Set.of(found.moves.map(step => step.instance)).size < found.moves.size {
-        kinds.increment("detour")
+        kinds.add("detour")
       }
     }
   }
 
-  for kind in ["dead end", "several", "elsewhere", "some copies", "detour"] {
-    expect (kinds.get(kind) else 0) >= 5
-  }
+  kinds.expect_at_least(5, ["dead end", "several", "elsewhere", "some copies", "detour"])
 }
 
 test "it agrees with the model on homes with alike services, which may differ in their stops" {
   set_time_limit(120s)
   for seed in 0..1000 {
-    tight = Job { home: model.tight_home(u64(seed)), leaving: 0 }
-    alike = drawn.with_alike_services(tight, u64(seed))
+    alike = drawn.with_alike_services(drawn.tight_job(u64(seed)), u64(seed))
     for job in [alike, drawn.with_spares(alike, u64(seed))] {
       for index in compare_with_model(job).stranded {
         name = job.home.instances[index].service
@@ -185,10 +169,10 @@ test "an exact shift is found beside a stop that's needed, or a machine that's n
 test "two dozen alike apps that needn't move don't hide the best answer" {
   set_time_limit(120s)
   for seed in 0..400 {
-    job = drawn.with_spares(Job { home: model.tight_home(u64(seed)), leaving: 0 }, u64(seed))
+    job = drawn.with_spares(drawn.tight_job(u64(seed)), u64(seed))
     if job.home.machines.size > 3 { continue }
     found = find_steps(Puzzle(drawn.with_idle_apps(job, 24).home, job.leaving), default_limit)
-    expect found.is_best() and found.score == best_score(job)
+    expect found.is_best() and found.score == job.best_score()
   }
 }
 
