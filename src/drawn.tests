@@ -1,5 +1,4 @@
-// Draws homes of every shape that a file can describe, and writes their files.
-import json
+// Draws homes of every shape that a file can describe.
 import random { Rng }
 import ./home { Home, Instance, Machine }
 import ./model
@@ -445,26 +444,4 @@ fn draw_service(
 
   rng.shuffle(edit copies)
   copies
-}
-
-// Returns the JSON that describes a home. A service's copies have to be next to each other.
-pub fn file(home: Home) -> Text {
-  machines = home.machines.map(machine => entry(machine.name, machine.memory_mb, machine.devices))
-  var services = List<Text>()
-  for copies in home.instances.chunks_by(one => one.service[..]) {
-    first = copies[0]
-    on = copies.map(one => home.machines[one.host].name)
-    var more = `, "data_mb": ` + "{first.data_mb}" + `, "on": ` + json.encode(on)
-    if first.stop_cost is some(cost) { more += `, "stop_cost": ` + "{cost}" }
-    if first.min_copies > 0 { more += `, "min_copies": ` + "{first.min_copies}" }
-    services.push(entry(first.service, first.memory_mb, first.devices, more))
-  }
-
-  `{"machines": [` + machines.join(", ") + `], "services": [` + services.join(", ") + "]}"
-}
-
-fn entry(name: Text, memory_mb: u32, devices: List<Text>, more: Str = "") -> Text {
-  var text = `{"name": ` + json.encode(name) + `, "memory_mb": ` + "{memory_mb}"
-  if not devices.is_empty() { text += `, "devices": ` + json.encode(devices) }
-  text + more + "}"
 }

@@ -1,18 +1,16 @@
 import random { Rng }
 import ./drawn
+import ./files { file, file_of, machine }
 import ./samples { instance }
 
-const two_machines =
-  `{"name": "a", "memory_mb": 8, "devices": ["gpu"]}, {"name": "b", "memory_mb": 4}`
-
-fn file(services: Str, machines: Str = two_machines) -> Text {
-  `{"machines": [` + machines + `], "services": [` + services + "]}"
-}
+const two_machines: List<Text> = [machine("a", 8, ["gpu"]), machine("b", 4)]
 
 // Returns a service named dns that needs 4 MB, with these other fields.
 fn dns(fields: Str) -> Text {
   `{"name": "dns", "memory_mb": 4, "data_mb": 1, ` + fields + "}"
 }
+
+fn dns_file(fields: Str) -> Text { file(two_machines, [dns(fields)]) }
 
 fn complaint(source: Str) -> Text {
   _ = parse(source) catch e { return "{e}" }
@@ -20,7 +18,7 @@ fn complaint(source: Str) -> Text {
 }
 
 test "a service has an instance on each of its machines" {
-  read_home = parse(file(dns(`"on": ["b", "a"]`)))
+  read_home = parse(dns_file(`"on": ["b", "a"]`))
   expect read_home.instances == [instance("dns", 4, 1), instance("dns", 4, 0)]
   expect read_home.machines == [
     Machine { name: "a", memory_mb: 8, devices: ["gpu"] },
@@ -29,40 +27,40 @@ test "a service has an instance on each of its machines" {
 }
 
 test "a service keeps its devices" {
-  expect parse(file(dns(`"on": ["a"], "devices": ["gpu"]`))).instances
+  expect parse(dns_file(`"on": ["a"], "devices": ["gpu"]`)).instances
     == [instance("dns", 4, 0, device: "gpu")]
 }
 
 test "a home that keeps the rules is read back as it was written" (seed: u64) {
   job = drawn.varied_job(seed)
   for written in [job.home, drawn.with_spares(job, seed).home, drawn.solvable_job(seed).job.home] {
-    read_home = parse(drawn.file(written))
+    read_home = parse(file_of(written))
     expect read_home.machines == written.machines and read_home.instances == written.instances
   }
 }
 
 test "a home that already breaks a rule is refused" {
-  expect complaint(file(dns(`"on": ["a", "a"]`))) == "two copies of dns are on a"
-  expect complaint(file(dns(`"on": ["b"], "devices": ["gpu"]`))) == "dns is on b, which has no gpu"
-  expect complaint(file(dns(`"on": ["a"]`), `{"name": "a", "memory_mb": 3}`))
+  expect complaint(dns_file(`"on": ["a", "a"]`)) == "two copies of dns are on a"
+  expect complaint(dns_file(`"on": ["b"], "devices": ["gpu"]`)) == "dns is on b, which has no gpu"
+  expect complaint(file([machine("a", 3)], [dns(`"on": ["a"]`)]))
     == "the services on a need 4 MB, but it has 3 MB"
 }
 
 test "names have to be known and different" {
-  expect complaint(file(dns(`"on": ["z"]`))) == "dns is on z, which isn't listed"
-  expect complaint(file(dns(`"on": ["a"]`) + "," + dns(`"on": ["b"]`)))
+  expect complaint(dns_file(`"on": ["z"]`)) == "dns is on z, which isn't listed"
+  expect complaint(file(two_machines, [dns(`"on": ["a"]`), dns(`"on": ["b"]`)]))
     == "two services are named dns"
-  expect complaint(file("", two_machines + "," + two_machines)) == "two machines are named a"
+  expect complaint(file(two_machines + two_machines, [])) == "two machines are named a"
 }
 
 test "a bad field is refused with its path" {
-  expect parse(file(dns(`"on": []`))) fails json.Error { path: "services[0].on", .. }
-  expect complaint(file(dns(`"on": ["a"], "device": ["gpu"]`))).contains("device")
+  expect parse(dns_file(`"on": []`)) fails json.Error { path: "services[0].on", .. }
+  expect complaint(dns_file(`"on": ["a"], "device": ["gpu"]`)).contains("device")
   expect parse(
-    file("", `{"name": "a", "memory_mb": ` + each("-1", "1.5", "4294967296") + "}")
+    file([`{"name": "a", "memory_mb": ` + each("-1", "1.5", "4294967296") + "}"], [])
   ) fails json.Error { path: "machines[0].memory_mb", .. }
   expect parse(
-    file("", `{"memory_mb": 1, "name": "` + each("", " ", `a\nb`) + `"}`)
+    file([`{"memory_mb": 1, "name": "` + each("", " ", `a\nb`) + `"}`], [])
   ) fails json.Error { path: "machines[0].name", .. }
 }
 
@@ -73,30 +71,30 @@ test "each copy has its service's stop_cost and min_copies" {
     (`"stop_cost": 4294967295, "min_copies": 2`, 4_294_967_295, 2),
   )
 
-  pair = parse(file(dns(`"on": ["a", "b"], ` + fields))).instances
+  pair = parse(dns_file(`"on": ["a", "b"], ` + fields)).instances
   expect pair.count(one => one.stop_cost == stop_cost and one.min_copies == min_copies) == 2
 }
 
 test "any other stop_cost is refused by name" {
   value = each("0", "-1", "4294967296", "1.5", `"5"`, "true", "null")
-  expect complaint(file(dns(`"on": ["a"], "stop_cost": ` + value)))
+  expect complaint(dns_file(`"on": ["a"], "stop_cost": ` + value))
     .starts_with(`"services[0].stop_cost": `)
 }
 
 test "any other min_copies is refused by name" {
   pair = `"on": ["a", "b"], "stop_cost": 1, "min_copies": `
   for value in ["-1", "3"] {
-    expect complaint(file(dns(pair + value)))
+    expect complaint(dns_file(pair + value))
       == `"services[0]": min_copies must be from 0 to the number of copies`
   }
 
   for value in ["1.5", `"1"`, "null", "99999999999999999999"] {
-    expect complaint(file(dns(pair + value))).starts_with(`"services[0].min_copies": `)
+    expect complaint(dns_file(pair + value)).starts_with(`"services[0].min_copies": `)
   }
 }
 
 test "min_copies is only allowed beside stop_cost" {
-  expect complaint(file(dns(`"on": ["a"], "min_copies": ` + each("0", "1"))))
+  expect complaint(dns_file(`"on": ["a"], "min_copies": ` + each("0", "1")))
     == `"services[0]": min_copies is only allowed beside stop_cost`
 }
 
@@ -113,7 +111,7 @@ test "white space at either end of any name is refused with its path" {
     ("services[0].on[0]", `"on": [`, "a"),
   )
 
-  source = file(dns(`"devices": ["gpu"], "on": ["a"]`))
+  source = dns_file(`"devices": ["gpu"], "on": ["a"]`)
   expect complaint(source) == "accepted"
   for space in white_space.chars {
     for typed in ["{space}{name}", "{name}{space}"] {
@@ -124,7 +122,7 @@ test "white space at either end of any name is refused with its path" {
 }
 
 test "a name with nothing but spaces is called blank" {
-  expect complaint(file("", `{"name": "  ", "memory_mb": 1}`))
+  expect complaint(file([machine("  ", 1)], []))
     == `"machines[0].name": can't be blank or have control characters`
 }
 
@@ -219,7 +217,7 @@ test "a file is refused exactly when two names of one kind differ only in the ca
 }
 
 test "a damaged file never causes a panic" (position: u16, new_byte: u8?) {
-  var source = file(dns(`"on": ["a"], "devices": ["gpu"]`)).into_bytes()
+  var source = dns_file(`"on": ["a"], "devices": ["gpu"]`).into_bytes()
   at = Int(position) % source.size
   if new_byte is some(byte) { source[at] = byte } else { source.truncate(at) }
   _ = parse(source) catch _ { return }

@@ -2,6 +2,7 @@
 import shlex
 import server/scenarios { CommandResult, run_command, start_command }
 import ./drawn { Job }
+import ./files { file, file_of }
 import ./findings { Findings }
 import ./home { Instance, Machine, Move }
 import ./model
@@ -137,7 +138,7 @@ test "bad input exits with 2" with scenarios {
 }
 
 fn write_home(machines: Str, services: Str) {
-  scenarios.write_file("typed", `{"machines": [` + machines + `], "services": [` + services + "]}")
+  scenarios.write_file("typed", file([machines], [services]))
 }
 
 fn run_home(machines: Str, services: Str, leaving: Str) -> CommandResult {
@@ -769,7 +770,7 @@ test "apps that needn't move don't hide the moves of the large services" with sc
   with_tool(() => {
     for one in [media, spare(media, 8)] {
       job = attic_job([4224, 8320, 8320], [one] + tangled + apps)
-      scenarios.write_file("typed", drawn.file(job.home))
+      scenarios.write_file("typed", file_of(job.home))
       expect run_command("typed attic") == CommandResult {
         stdout: """
           Old placer: couldn't place mail
@@ -784,7 +785,7 @@ test "apps that needn't move don't hide the moves of the large services" with sc
 
     tv = spare(instance("tv", 256, 0, 300, "tuner"), 3)
     job = attic_job([4224, 8320, 8320], [spare(media, 8)] + tangled + [tv] + apps, ["tuner"])
-    scenarios.write_file("typed", drawn.file(job.home))
+    scenarios.write_file("typed", file_of(job.home))
     expect run_command("--late-stops typed attic") == CommandResult {
       stdout: """
         Old placer: couldn't place mail, tv
@@ -808,7 +809,7 @@ test "a plan that can't be written exits with 3" with scenarios {
 }
 
 fn run_job(job: Job, limit: Limit?, flag: Str = "") -> Printout {
-  scenarios.write_file("drawn", drawn.file(job.home))
+  scenarios.write_file("drawn", file_of(job.home))
   option = if limit is some(moves) { "--limit {moves} " } else { "" }
   reader.read(run_command(option + shlex.join(["drawn", job.leaving_name()]) + " {flag}"))
 }

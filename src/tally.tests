@@ -1,5 +1,5 @@
-// Counts the kinds of case that a test's drawn inputs lead to, so that it can't pass by missing
-// one.
+// Counts the kinds of case that drawn inputs lead to, so that a test can't pass by missing one.
+
 pub type Tally { counts: Map<Text, Int> }
 
 pub fn Tally.new() -> Tally { Tally { counts: Map() } }
