@@ -3,10 +3,8 @@ import shlex
 import server/scenarios { CommandResult, run_command, start_command }
 import ./drawn { Job }
 import ./files { file, file_of }
-import ./findings { Findings }
-import ./home { Instance, Machine, Move }
-import ./model
-import ./reader { Followed, Printout }
+import ./home { Instance, Machine }
+import ./reader { Printout }
 import ./samples { instance, spare }
 
 const example: [u8] = embed "../examples/home.json"
@@ -21,7 +19,7 @@ const stuck = `{"machines": [{"name": "a", "memory_mb": 9, "devices": ["gpu"]}, 
   + `{"name": "wiki", "memory_mb": 3, "data_mb": 1, "on": ["a"]},`
   + `{"name": "photos", "memory_mb": 4, "data_mb": 1, "on": ["a"]}]}`
 
-fn with_tool(scene: fn()) {
+pub fn with_tool(scene: fn()) {
   scenarios.run(
     main,
     autostart: false,
@@ -808,347 +806,8 @@ test "a plan that can't be written exits with 3" with scenarios {
   })
 }
 
-fn run_job(job: Job, limit: Limit?, flag: Str = "") -> Printout {
+pub fn run_job(job: Job, limit: Limit?, flag: Str = "") -> Printout {
   scenarios.write_file("drawn", file_of(job.home))
   option = if limit is some(moves) { "--limit {moves} " } else { "" }
   reader.read(run_command(option + shlex.join(["drawn", job.leaving_name()]) + " {flag}"))
-}
-
-// Follows the printed steps, and checks that they're those of the planner that's named.
-fn check_plan(job: Job, printout: Printout, found: Findings, old_moves: [Move]) -> Followed {
-  followed = reader.follow(job, printout.rows)
-  name = job.leaving_name()
-  if printout.heading == "To empty {name}, follow the old placer's plan, one move at a time:" {
-    expect followed.moves == old_moves and printout.old_placer == followed.summary()
-    return followed
-  }
-
-  expect followed.stops == found.stops and followed.moves == found.moves
-  expect printout.search == followed.summary()
-  expect printout.heading
-    == if not followed.stops.is_empty() {
-      "To empty {name}, follow the search's plan, one step at a time:"
-    } else if followed.moves.is_empty() {
-      "Nothing runs on {name}. It can be unplugged now."
-    } else {
-      "To empty {name}, follow the search's plan, one move at a time:"
-    }
-
-  followed
-}
-
-// Checks that the listed services began on the machine and could be the only ones left there, and
-// that each one's reason is true.
-fn check_stranded(job: Job, printout: Printout) {
-  names = printout.rows.map(row => row[0])
-  expect printout.search == "couldn't place {names.join(", ")}"
-  endings = model.layouts_leaving(job.home, job.leaving, names)
-  expect not endings.is_empty()
-
-  for row in printout.rows {
-    copies = job.home.instances.filter(one => one.service == row[0])
-    listed = copies.first_where(one => one.host == job.leaving) else panic("{row[0]} wasn't there")
-    must_run = if listed.stop_cost is none { copies.size } else { listed.min_copies }
-    expect must_run > 0
-
-    var suitable = List<Size>()
-    for at, machine in job.home.machines {
-      has_devices = listed.devices.all(device => machine.devices.has(device))
-      if at != job.leaving and has_devices { suitable.push(at) }
-    }
-
-    expect row[1..].join("  ")
-      == if suitable.is_empty() and not listed.devices.is_empty() {
-        "no other machine has {listed.devices.join(" and ")}"
-      } else if suitable.size < must_run {
-        "each copy needs a machine of its own, and too few would be left"
-      } else if printout.mentions_limit() {
-        "the search stopped before it found room for its {Int(listed.memory_mb).with_commas()} MB"
-      } else {
-        "couldn't make room for its {Int(listed.memory_mb).with_commas()} MB"
-      }
-
-    if row[1].starts_with("the search stopped") { continue }
-
-    // Any other reason says that this one has nowhere to go, however the others are placed.
-    expect endings.all(
-      ((rest, hosts)) => not suitable.any(to => model.can_arrive(rest, hosts, listed, to))
-    )
-  }
-}
-
-// Runs the command on a drawn home, and checks all that it prints. Whatever it doesn't put down to
-// the limit has to be the model's answer.
-fn check_job(job: Job, limit: Limit? = none) -> Printout {
-  printout = run_job(job, limit)
-  optimum = model.optimum(job.home, job.leaving)
-  proposal = OldPlacer.drain(job.home.machines, job.home.instances, job.leaving)
-  expect printout.old_placer == reader.verdict_on(job, proposal)
-
-  is_old_valid = printout.old_placer.contains(", copying ")
-  puzzle = Puzzle(job.home, job.leaving)
-  found = if is_old_valid {
-    search.find_moves(puzzle, limit else default_limit)
-  } else {
-    stopping.find_steps(puzzle, limit else default_limit)
-  }
-
-  expect printout.mentions_limit() == not found.is_best()
-  if limit is none { expect not printout.mentions_limit() }
-
-  if printout.exit_code == 0 {
-    followed = check_plan(job, printout, found, proposal.moves)
-    if is_old_valid {
-      expect followed.stops.is_empty()
-      expect followed.data_mb
-        <= proposal.moves.sum(move => Int(job.home.instances[move.instance].data_mb))
-    }
-
-    if printout.mentions_limit() {
-      expect printout.footer
-        == if followed.stops.is_empty() {
-          "The search reached its limit, so a cheaper plan may exist."
-        } else {
-          "The search reached its limit, so a plan that stops less or copies less may exist."
-        }
-    } else {
-      expect printout.footer == ""
-      expect (followed.stop_cost, followed.data_mb, printout.rows.size)
-        == (optimum.stop_cost, optimum.data_mb, optimum.steps)
-    }
-
-    return printout
-  }
-
-  check_stranded(job, printout)
-  expect printout.footer == "" and not is_old_valid
-  expect printout.exit_code == if found.is_impossible() { 1 } else { 4 }
-  if printout.exit_code == 4 {
-    expect printout.heading
-      == "The search reached its limit, so a plan may still exist. Couldn't place:"
-
-    // Either of the other reasons would rule out a plan.
-    expect printout.rows.all(row => row[1].starts_with("the search stopped"))
-
-    // So would too little memory in all.
-    expect model.has_enough_memory(job.home, job.leaving)
-    return printout
-  }
-
-  expect optimum.stranded > 0
-  if printout.mentions_limit() {
-    expect printout.heading
-      == "{job.leaving_name()} can't be emptied. "
-        + "The search reached its limit, so this list may be too long. Couldn't place:"
-  } else {
-    expect printout.heading == "{job.leaving_name()} can't be emptied. Couldn't place:"
-    expect printout.rows.size == optimum.stranded
-  }
-
-  printout
-}
-
-test "what's printed is true of any small home" (seed: u64, limit: Limit) with scenarios {
-  with_tool(() => {
-    plain = drawn.varied_job(seed)
-    for job in [plain, drawn.with_spares(plain, seed)] {
-      _ = check_job(job)
-      _ = check_job(job, limit)
-    }
-  })
-}
-
-test "what's printed is true of homes that have each kind of answer" with scenarios {
-  set_time_limit(120s)
-  var printouts = List<Printout>()
-  with_tool(() => for seed in 0..600 { printouts.push(check_job(drawn.varied_job(u64(seed)))) })
-
-  expect printouts.count(one => one.rows.any(row => row.get(4) == "temporary")) >= 10
-  expect printouts.count(one => one.exit_code == 1 and one.rows.size >= 2) >= 10
-  for words in ["no other machine has", "gpu and", "each copy needs", "couldn't make room"] {
-    expect printouts.count(one => one.rows.any(row => row[1].contains(words))) >= 10
-  }
-
-  for words in ["copying", "couldn't place", "which would need"] {
-    expect printouts.count(one => one.old_placer.contains(words)) >= 10
-  }
-}
-
-// Returns each limit that gives the search other findings than the one below it, as far as the
-// first that settles the matter.
-fn turning_points(job: Job) -> List<Limit> {
-  puzzle = Puzzle(job.home, job.leaving)
-  var limits: List<Limit> = [1], limit = 1, last = stopping.find_steps(puzzle, 1)
-  while not last.is_best() and limit < 100 {
-    limit += 1
-    found = stopping.find_steps(puzzle, limit)
-    if found != last { limits.push(limit) }
-    last = found
-  }
-
-  limits
-}
-
-test "what's printed is true wherever the limit stops the search" with scenarios {
-  set_time_limit(120s)
-  var printouts = List<Printout>()
-  with_tool(
-    () => for seed in 0..600 {
-      job = drawn.varied_job(u64(seed))
-      for limit in turning_points(job) { printouts.push(check_job(job, limit)) }
-    }
-  )
-
-  for exit_code in [0, 1, 4] {
-    expect printouts.count(one => one.exit_code == exit_code and one.mentions_limit()) >= 10
-  }
-
-  for planner in ["the old placer's plan", "the search's plan"] {
-    expect printouts.count(one => one.heading.contains(planner) and one.mentions_limit()) >= 10
-  }
-}
-
-test "what's printed is true of homes with services to spare, at any limit" with scenarios {
-  set_time_limit(120s)
-  var printouts = List<Printout>()
-  with_tool(
-    () => for seed in 0..600 {
-      job = drawn.with_spares(drawn.varied_job(u64(seed)), u64(seed))
-      printouts.push(check_job(job))
-      for limit in turning_points(job) { printouts.push(check_job(job, limit)) }
-    }
-  )
-
-  for is_cut_short in [false, true] {
-    alike = printouts.filter(one => one.mentions_limit() == is_cut_short)
-    for words in ["1 stop,", "2 stops,", "and 0 moves", "and 2 moves", "couldn't place"] {
-      expect alike.count(one => one.search.contains(words)) >= 5
-    }
-  }
-
-  for words in ["no other machine has", "each copy needs", "couldn't make room"] {
-    expect printouts.count(one => one.rows.any(row => row[1].contains(words))) >= 10
-  }
-}
-
-test "saying what can be spared changes nothing in a plan, at any limit" with scenarios {
-  set_time_limit(120s)
-  var plans = List<Printout>()
-  with_tool(
-    () => for seed in 0..1500 {
-      job = drawn.varied_job(u64(seed))
-      spared = drawn.with_spares(job, u64(seed))
-      plain = Job { ..job, home: Home.new(spared.home.machines, job.home.instances) }
-      for limit in turning_points(plain) + [default_limit] {
-        printout = run_job(plain, limit)
-        if printout.exit_code != 0 { continue }
-        expect run_job(spared, limit) == printout
-        plans.push(printout)
-      }
-    }
-  )
-
-  for planner in ["the old placer's plan", "the search's plan"] {
-    expect plans.count(one => one.heading.contains(planner) and one.mentions_limit()) >= 10
-  }
-}
-
-test "listing devices again changes nothing that's printed" with scenarios {
-  var printouts = List<Printout>()
-  with_tool(
-    () => for seed in 0..300 {
-      job = drawn.with_spares(drawn.varied_job(u64(seed)), u64(seed))
-      machines = job.home.machines.map(one => Machine { ..one, devices: twice(one.devices) })
-      instances = job.home.instances.map(one => Instance { ..one, devices: twice(one.devices) })
-      printout = run_job(job, none)
-      expect run_job(Job { ..job, home: Home.new(machines, instances) }, none) == printout
-      printouts.push(printout)
-    }
-  )
-
-  for words in ["no other machine has", " and ", " -> "] {
-    expect printouts.count(one => one.rows.any(row => row.any(cell => cell.contains(words)))) >= 5
-  }
-}
-
-// The repeats are in another order, so it matters which of them counts.
-fn twice(devices: List<Text>) -> List<Text> { devices + devices.reversed() }
-
-// Checks that --late-stops prints the same rows in the model's order, and changes nothing else.
-fn check_late_stops(job: Job, limit: Limit?) -> Printout {
-  early = run_job(job, limit)
-  late = run_job(job, limit, "--late-stops")
-  if early.exit_code != 0 {
-    expect late == early
-    return late
-  }
-
-  followed = reader.follow(job, early.rows)
-  var rows = List<List<Text>>(), moves_made = 0
-  for at, step in model.late_order(job.home, followed.stops, followed.moves) {
-    was_at = match step {
-      :stop(index) => followed.stops.find(index) else panic("it's one of the stops")
-      :move(_) => followed.stops.size + moves_made
-    }
-
-    if step is :move(_) { moves_made += 1 }
-    var row = copy early.rows[was_at]
-    row[0] = "{at + 1}."
-    rows.push(row)
-  }
-
-  expect late == Printout { ..early, rows }
-  late
-}
-
-// Returns s for a stop, m for a move or t for a temporary one.
-fn initial(row: List<Text>) -> Text {
-  if row.size == 3 { "s" } else if row.size == 4 { "m" } else { "t" }
-}
-
-test "--late-stops only puts off the stops, at any limit" with scenarios {
-  set_time_limit(120s)
-  var printouts = List<Printout>()
-  with_tool(() => {
-    for seed in 0..600 {
-      job = drawn.with_spares(drawn.varied_job(u64(seed)), u64(seed))
-      for limit in turning_points(job) + [default_limit] {
-        printouts.push(check_late_stops(job, limit))
-      }
-    }
-
-    for seed in 0..100 {
-      printouts.push(check_late_stops(drawn.overfull_job(u64(seed)), none))
-    }
-  })
-
-  for exit_code in [0, 1, 4] {
-    expect printouts.count(one => one.exit_code == exit_code and one.mentions_limit()) >= 5
-  }
-
-  shapes = printouts.filter(one => one.exit_code == 0).map(plan => plan.rows.map(initial).join(""))
-  for part in ["ssm", "msm"] { expect shapes.count(shape => shape.contains(part)) >= 5 }
-  expect shapes.count(shape => shape.ends_with("ms")) >= 5
-  expect shapes.any(shape => shape.contains("t") and shape.ends_with("s"))
-}
-
-test "a larger home that's known to have a plan gets one, which copies no more" with scenarios {
-  set_time_limit(120s)
-  var long_plans = 0, detours = 0, cut_short = 0
-  with_tool(
-    () => for seed in 0..400 {
-      known = drawn.solvable_job(u64(seed))
-      printout = run_job(known.job, none)
-      expect printout.exit_code == 0
-      expect reader.follow(known.job, printout.rows).data_mb <= known.data_mb
-      if printout.mentions_limit() { cut_short += 1 }
-      if printout.rows.size >= 10 { long_plans += 1 }
-      if printout.rows.any(row => row.get(4) == "temporary") { detours += 1 }
-    }
-  )
-
-  expect long_plans >= 5 and detours >= 3
-
-  // One is so tight that the search reaches its limit before it can rule out a cheaper plan.
-  expect cut_short <= 1
 }
