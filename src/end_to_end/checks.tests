@@ -11,8 +11,58 @@ import /src/reader { Followed, Printout }
 import /src/search
 import /src/stopping
 
+// Runs the command on a drawn home, and checks all that it prints. Whatever it doesn't put down to
+// the limit has to be the model's answer.
+pub fn check_job(job: Job, limit: Limit? = none) -> Printout {
+  printout = run_job(job, limit)
+  proposal = OldPlacer.drain(job.home.machines, job.home.instances, job.leaving)
+  expect printout.old_placer == reader.verdict_on(job, proposal)
+
+  puzzle = Puzzle(job.home, job.leaving)
+  found = if has_valid_old_plan(printout) {
+    search.find_moves(puzzle, limit else default_limit)
+  } else {
+    stopping.find_steps(puzzle, limit else default_limit)
+  }
+
+  expect printout.mentions_limit() == not found.is_best()
+  if limit is none { expect not printout.mentions_limit() }
+
+  if printout.exit_code == 0 {
+    check_plan(job, printout, found, proposal.moves)
+  } else if found.is_impossible() {
+    check_impossible(job, printout)
+  } else {
+    check_gave_up(job, printout)
+  }
+
+  printout
+}
+
+fn has_valid_old_plan(printout: Printout) -> Bool { printout.old_placer.contains(", copying ") }
+
+fn check_plan(job: Job, printout: Printout, found: Findings, old_moves: [Move]) {
+  followed = follow_steps(job, printout, found, old_moves)
+  if has_valid_old_plan(printout) {
+    expect followed.stops.is_empty()
+    expect followed.data_mb <= old_moves.sum(move => Int(job.home.instances[move.instance].data_mb))
+  }
+
+  if not printout.mentions_limit() {
+    optimum = model.optimum(job.home, job.leaving)
+    expect printout.footer == ""
+    expect (followed.stop_cost, followed.data_mb, printout.rows.size)
+      == (optimum.stop_cost, optimum.data_mb, optimum.steps)
+  } else if followed.stops.is_empty() {
+    expect printout.footer == "The search reached its limit, so a cheaper plan may exist."
+  } else {
+    expect printout.footer
+      == "The search reached its limit, so a plan that stops less or copies less may exist."
+  }
+}
+
 // Follows the printed steps, and checks that they're those of the planner that's named.
-fn check_plan(job: Job, printout: Printout, found: Findings, old_moves: [Move]) -> Followed {
+fn follow_steps(job: Job, printout: Printout, found: Findings, old_moves: [Move]) -> Followed {
   followed = reader.follow(job, printout.rows)
   name = job.leaving_name()
   if printout.heading == "To empty {name}, follow the old placer's plan, one move at a time:" {
@@ -34,9 +84,39 @@ fn check_plan(job: Job, printout: Printout, found: Findings, old_moves: [Move]) 
   followed
 }
 
+fn check_impossible(job: Job, printout: Printout) {
+  expect printout.exit_code == 1
+  check_stranded(job, printout)
+
+  optimum = model.optimum(job.home, job.leaving)
+  expect optimum.stranded > 0
+  if printout.mentions_limit() {
+    expect printout.heading
+      == "{job.leaving_name()} can't be emptied. "
+        + "The search reached its limit, so this list may be too long. Couldn't place:"
+  } else {
+    expect printout.heading == "{job.leaving_name()} can't be emptied. Couldn't place:"
+    expect printout.rows.size == optimum.stranded
+  }
+}
+
+fn check_gave_up(job: Job, printout: Printout) {
+  expect printout.exit_code == 4
+  check_stranded(job, printout)
+  expect printout.heading
+    == "The search reached its limit, so a plan may still exist. Couldn't place:"
+
+  // Either of the other reasons would rule out a plan.
+  expect printout.rows.all(row => row[1].starts_with("the search stopped"))
+
+  // So would too little memory in all.
+  expect model.has_enough_memory(job.home, job.leaving)
+}
+
 // Checks that the listed services began on the machine and could be the only ones left there, and
 // that each one's reason is true.
 fn check_stranded(job: Job, printout: Printout) {
+  expect printout.footer == "" and not has_valid_old_plan(printout)
   names = printout.rows.map(row => row[0])
   expect printout.search == "couldn't place {names.join(", ")}"
   endings = model.layouts_leaving(job.home, job.leaving, names)
@@ -72,77 +152,6 @@ fn check_stranded(job: Job, printout: Printout) {
       ((rest, hosts)) => not suitable.any(to => model.can_arrive(rest, hosts, listed, to))
     )
   }
-}
-
-// Runs the command on a drawn home, and checks all that it prints. Whatever it doesn't put down to
-// the limit has to be the model's answer.
-pub fn check_job(job: Job, limit: Limit? = none) -> Printout {
-  printout = run_job(job, limit)
-  optimum = model.optimum(job.home, job.leaving)
-  proposal = OldPlacer.drain(job.home.machines, job.home.instances, job.leaving)
-  expect printout.old_placer == reader.verdict_on(job, proposal)
-
-  is_old_valid = printout.old_placer.contains(", copying ")
-  puzzle = Puzzle(job.home, job.leaving)
-  found = if is_old_valid {
-    search.find_moves(puzzle, limit else default_limit)
-  } else {
-    stopping.find_steps(puzzle, limit else default_limit)
-  }
-
-  expect printout.mentions_limit() == not found.is_best()
-  if limit is none { expect not printout.mentions_limit() }
-
-  if printout.exit_code == 0 {
-    followed = check_plan(job, printout, found, proposal.moves)
-    if is_old_valid {
-      expect followed.stops.is_empty()
-      expect followed.data_mb
-        <= proposal.moves.sum(move => Int(job.home.instances[move.instance].data_mb))
-    }
-
-    if printout.mentions_limit() {
-      expect printout.footer
-        == if followed.stops.is_empty() {
-          "The search reached its limit, so a cheaper plan may exist."
-        } else {
-          "The search reached its limit, so a plan that stops less or copies less may exist."
-        }
-    } else {
-      expect printout.footer == ""
-      expect (followed.stop_cost, followed.data_mb, printout.rows.size)
-        == (optimum.stop_cost, optimum.data_mb, optimum.steps)
-    }
-
-    return printout
-  }
-
-  check_stranded(job, printout)
-  expect printout.footer == "" and not is_old_valid
-  expect printout.exit_code == if found.is_impossible() { 1 } else { 4 }
-  if printout.exit_code == 4 {
-    expect printout.heading
-      == "The search reached its limit, so a plan may still exist. Couldn't place:"
-
-    // Either of the other reasons would rule out a plan.
-    expect printout.rows.all(row => row[1].starts_with("the search stopped"))
-
-    // So would too little memory in all.
-    expect model.has_enough_memory(job.home, job.leaving)
-    return printout
-  }
-
-  expect optimum.stranded > 0
-  if printout.mentions_limit() {
-    expect printout.heading
-      == "{job.leaving_name()} can't be emptied. "
-        + "The search reached its limit, so this list may be too long. Couldn't place:"
-  } else {
-    expect printout.heading == "{job.leaving_name()} can't be emptied. Couldn't place:"
-    expect printout.rows.size == optimum.stranded
-  }
-
-  printout
 }
 
 // Checks that --late-stops prints the same rows in the model's order, and changes nothing else.
