@@ -31,6 +31,12 @@ pub fn with_tool(scene: fn()) {
   )
 }
 
+// Saves the file as home.json, and runs the command.
+pub fn run_on(contents: [u8], arguments: Str) -> CommandResult {
+  scenarios.write_file("home.json", contents)
+  run_command(arguments)
+}
+
 test "the search finds a safe order where the old placer's is unsafe" with scenarios {
   with_tool(() => {
     expect run_command("example attic") == CommandResult {
@@ -144,7 +150,7 @@ fn run_home(machines: Str, services: Str, leaving: Str) -> CommandResult {
   run_command(shlex.join(["typed", leaving]))
 }
 
-fn refusal(complaint: Str) -> CommandResult {
+pub fn refusal(complaint: Str) -> CommandResult {
   CommandResult { exit_code: 2, stderr: "unplug: {complaint}\n" }
 }
 
@@ -268,228 +274,6 @@ test "a device that's listed twice is named once, where it's first listed" with 
 
         """,
     }
-  })
-}
-
-test "a service that's tied to the machine is stopped, if it can be spared" with scenarios {
-  with_tool(() => {
-    machines = [
-      `{"name": "attic", "memory_mb": 4096}`,
-      `{"name": "desk", "memory_mb": 4096, "devices": ["disks"]}`,
-      `{"name": "closet", "memory_mb": 1024}`,
-    ]
-    services = [
-      `{"name": "wiki", "memory_mb": 2048, "data_mb": 700, "on": ["desk"]}`,
-      `{"name": "backup", "memory_mb": 512, "data_mb": 100, "devices": ["disks"], `
-        + `"stop_cost": 5, "on": ["desk"]}`,
-    ]
-
-    expect run_home(machines.join(","), services.join(","), "desk") == CommandResult {
-      stdout: """
-        Old placer: couldn't place backup
-        Search:     1 stop, costing 5, and 1 move, copying 700 MB
-
-        To empty desk, follow the search's plan, one step at a time:
-        1.  backup  stop on desk
-        2.  wiki    desk -> attic  700 MB
-
-        """,
-    }
-  })
-}
-
-test "a copy too many is stopped, even with nothing to move" with scenarios {
-  with_tool(() => {
-    machines = [
-      `{"name": "attic", "memory_mb": 4096}`,
-      `{"name": "desk", "memory_mb": 4096}`,
-      `{"name": "closet", "memory_mb": 4096}`,
-    ]
-    services = [
-      `{"name": "dns", "memory_mb": 256, "data_mb": 20, "stop_cost": 3, `
-        + `"min_copies": 2, "on": ["desk", "attic", "closet"]}`,
-      `{"name": "wiki", "memory_mb": 2048, "data_mb": 700, "stop_cost": 1, "on": ["desk"]}`,
-    ]
-
-    expect run_home(machines.join(","), services.join(","), "attic") == CommandResult {
-      stdout: """
-        Old placer: couldn't place dns
-        Search:     1 stop, costing 3, and 0 moves, copying 0 MB
-
-        To empty attic, follow the search's plan, one step at a time:
-        1.  dns  stop on attic
-
-        """,
-    }
-  })
-}
-
-test "the cheapest stops make room on another machine" with scenarios {
-  with_tool(() => {
-    machines = [
-      `{"name": "attic", "memory_mb": 4096}`,
-      `{"name": "desk", "memory_mb": 4096}`,
-      `{"name": "closet", "memory_mb": 4096}`,
-    ]
-    services = [
-      `{"name": "photos", "memory_mb": 3072, "data_mb": 9000, "on": ["attic"]}`,
-      `{"name": "torrents", "memory_mb": 1536, "data_mb": 50, "stop_cost": 3, "on": ["desk"]}`,
-      `{"name": "games", "memory_mb": 4096, "data_mb": 30000, "stop_cost": 6, "on": ["closet"]}`,
-      `{"name": "graphs", "memory_mb": 1536, "data_mb": 800, "stop_cost": 2, "on": ["desk"]}`,
-      `{"name": "feeds", "memory_mb": 256, "data_mb": 10, "stop_cost": 1, "on": ["desk"]}`,
-    ]
-
-    expect run_home(machines.join(","), services.join(","), "attic") == CommandResult {
-      stdout: """
-        Old placer: couldn't place torrents, graphs
-        Search:     2 stops, costing 5, and 1 move, copying 9,000 MB
-
-        To empty attic, follow the search's plan, one step at a time:
-        1.  torrents  stop on desk
-        2.  graphs    stop on desk
-        3.  photos    attic -> desk  9,000 MB
-
-        """,
-    }
-  })
-}
-
-test "nothing is stopped if moves will do, however much they copy" with scenarios {
-  with_tool(() => {
-    machines = [
-      `{"name": "attic", "memory_mb": 4096, "devices": ["zigbee"]}`,
-      `{"name": "desk", "memory_mb": 4096, "devices": ["disks"]}`,
-      `{"name": "closet", "memory_mb": 4096, "devices": ["zigbee"]}`,
-    ]
-    services = [
-      `{"name": "lights", "memory_mb": 1536, "data_mb": 400, "devices": ["zigbee"], `
-        + `"on": ["attic"]}`,
-      `{"name": "dns", "memory_mb": 256, "data_mb": 20, "on": ["attic", "closet"]}`,
-      `{"name": "photos", "memory_mb": 3072, "data_mb": 9000, "on": ["closet"], "stop_cost": 1}`,
-      `{"name": "wiki", "memory_mb": 2048, "data_mb": 700, "on": ["desk"], "stop_cost": 1}`,
-      `{"name": "backup", "memory_mb": 512, "data_mb": 100, "devices": ["disks"], "on": ["desk"]}`,
-    ]
-
-    expect run_home(machines.join(","), services.join(","), "attic") == CommandResult {
-      stdout: """
-        Old placer: unsafe at step 1: photos goes to desk, which would need 5,632 MB of its 4,096 MB
-        Search:     5 moves, copying 10,820 MB
-
-        To empty attic, follow the search's plan, one move at a time:
-        1.  dns     attic -> desk       20 MB
-        2.  wiki    desk -> attic      700 MB  temporary
-        3.  photos  closet -> desk   9,000 MB
-        4.  wiki    attic -> closet    700 MB
-        5.  lights  attic -> closet    400 MB
-
-        """,
-    }
-  })
-}
-
-test "of two stops that cost the same, the one that saves more copying is made" with scenarios {
-  with_tool(() => {
-    machines = [
-      `{"name": "attic", "memory_mb": 4096, "devices": ["zigbee"]}`,
-      `{"name": "desk", "memory_mb": 4096}`,
-      `{"name": "closet", "memory_mb": 2048, "devices": ["zigbee"]}`,
-    ]
-    services = [
-      `{"name": "lights", "memory_mb": 2048, "data_mb": 400, "devices": ["zigbee"], `
-        + `"on": ["attic"]}`,
-      `{"name": "wiki", "memory_mb": 1024, "data_mb": 700, "stop_cost": 4, "on": ["closet"]}`,
-      `{"name": "music", "memory_mb": 1024, "data_mb": 20000, "stop_cost": 4, "on": ["closet"]}`,
-      `{"name": "photos", "memory_mb": 3072, "data_mb": 9000, "on": ["desk"]}`,
-    ]
-
-    expect run_home(machines.join(","), services.join(","), "attic") == CommandResult {
-      stdout: """
-        Old placer: couldn't place music
-        Search:     1 stop, costing 4, and 2 moves, copying 1,100 MB
-
-        To empty attic, follow the search's plan, one step at a time:
-        1.  music   stop on closet
-        2.  wiki    closet -> desk   700 MB
-        3.  lights  attic -> closet  400 MB
-
-        """,
-    }
-  })
-}
-
-test "a costly service stops if a cheap one has to keep a copy" with scenarios {
-  with_tool(() => {
-    machines = [
-      `{"name": "attic", "memory_mb": 4096}`,
-      `{"name": "desk", "memory_mb": 4096}`,
-      `{"name": "closet", "memory_mb": 512}`,
-    ]
-    services = [
-      `{"name": "proxy", "memory_mb": 1024, "data_mb": 10, "stop_cost": 1, `
-        + `"min_copies": 1, "on": ["attic", "desk"]}`,
-      `{"name": "photos", "memory_mb": 2048, "data_mb": 9000, "on": ["attic"]}`,
-      `{"name": "games", "memory_mb": 2048, "data_mb": 30000, "stop_cost": 1500, "on": ["desk"]}`,
-    ]
-
-    expect run_home(machines.join(","), services.join(","), "attic") == CommandResult {
-      stdout: """
-        Old placer: couldn't place proxy
-        Search:     2 stops, costing 1,501, and 1 move, copying 9,000 MB
-
-        To empty attic, follow the search's plan, one step at a time:
-        1.  proxy   stop on attic
-        2.  games   stop on desk
-        3.  photos  attic -> desk  9,000 MB
-
-        """,
-    }
-  })
-}
-
-test "a service that can be spared isn't listed as having to stay" with scenarios {
-  with_tool(() => {
-    machines = [
-      `{"name": "attic", "memory_mb": 4096, "devices": ["zigbee", "disks"]}`,
-      `{"name": "desk", "memory_mb": 4096}`,
-      `{"name": "closet", "memory_mb": 4096}`,
-    ]
-    services = [
-      `{"name": "backup", "memory_mb": 1024, "data_mb": 100, "devices": ["disks"], `
-        + `"stop_cost": 5, "on": ["attic"]}`,
-      `{"name": "lights", "memory_mb": 512, "data_mb": 400, "devices": ["zigbee"], `
-        + `"on": ["attic"]}`,
-      `{"name": "dns", "memory_mb": 256, "data_mb": 20, "stop_cost": 1, `
-        + `"min_copies": 2, "on": ["attic", "desk", "closet"]}`,
-    ]
-
-    expect run_home(machines.join(","), services.join(","), "attic") == CommandResult {
-      exit_code: 1,
-      stdout: """
-        Old placer: couldn't place backup, lights, dns
-        Search:     couldn't place lights
-
-        attic can't be emptied. Couldn't place:
-        lights  no other machine has zigbee
-
-        """,
-    }
-  })
-}
-
-test "min_copies by itself is refused" with scenarios {
-  with_tool(() => {
-    machines = [
-      `{"name": "attic", "memory_mb": 4096}`,
-      `{"name": "desk", "memory_mb": 4096}`,
-      `{"name": "closet", "memory_mb": 4096}`,
-    ]
-    services = [
-      `{"name": "dns", "memory_mb": 256, "data_mb": 20, "min_copies": 2, `
-        + `"on": ["attic", "desk", "closet"]}`,
-    ]
-
-    expect run_home(machines.join(","), services.join(","), "attic")
-      == refusal(`"services[0]": min_copies is only allowed beside stop_cost`)
   })
 }
 
