@@ -2,6 +2,9 @@
 import json
 import ./home { Home }
 
+// The home that README.md begins with.
+pub const example: [u8] = embed "../examples/home.json"
+
 pub fn file(machines: [Text], services: [Text]) -> Text {
   `{"machines": [` + machines.join(", ") + `], "services": [` + services.join(", ") + "]}"
 }

@@ -2,12 +2,10 @@
 import shlex
 import server/scenarios { CommandResult, run_command, start_command }
 import ./drawn { Job }
-import ./files { file, file_of }
+import ./files { example, file, file_of }
 import ./home { Instance, Machine }
 import ./reader { Printout }
 import ./samples { instance, spare }
-
-const example: [u8] = embed "../examples/home.json"
 
 const roomy = `{"machines": [{"name": "a", "memory_mb": 4}, {"name": "b", "memory_mb": 4}], `
   + `"services": [{"name": "dns", "memory_mb": 1, "data_mb": 20, "on": ["a"]}]}`
@@ -271,194 +269,6 @@ test "a device that's listed twice is named once, where it's first listed" with 
 
         To empty attic, follow the search's plan, one move at a time:
         1.  lights  attic -> desk  400 MB
-
-        """,
-    }
-  })
-}
-
-test "a stop is put off until after the copying, but only if that's asked for" with scenarios {
-  with_tool(() => {
-    machines = [
-      `{"name": "attic", "memory_mb": 8192, "devices": ["gpu"]}`,
-      `{"name": "desk", "memory_mb": 8192}`,
-      `{"name": "closet", "memory_mb": 1024}`,
-    ]
-    services = [
-      `{"name": "media", "memory_mb": 2048, "data_mb": 14000, "devices": ["gpu"], `
-        + `"stop_cost": 8, "on": ["attic"]}`,
-      `{"name": "photos", "memory_mb": 4096, "data_mb": 180000, "on": ["attic"]}`,
-      `{"name": "wiki", "memory_mb": 2048, "data_mb": 700, "stop_cost": 1, "on": ["desk"]}`,
-    ]
-
-    write_home(machines.join(","), services.join(","))
-    expect run_command("--late-stops typed attic") == CommandResult {
-      stdout: """
-        Old placer: couldn't place media
-        Search:     1 stop, costing 8, and 1 move, copying 180,000 MB
-
-        To empty attic, follow the search's plan, one step at a time:
-        1.  photos  attic -> desk  180,000 MB
-        2.  media   stop on attic
-
-        """,
-    }
-
-    expect run_command("typed attic") == CommandResult {
-      stdout: """
-        Old placer: couldn't place media
-        Search:     1 stop, costing 8, and 1 move, copying 180,000 MB
-
-        To empty attic, follow the search's plan, one step at a time:
-        1.  media   stop on attic
-        2.  photos  attic -> desk  180,000 MB
-
-        """,
-    }
-  })
-}
-
-test "--late-stops may come last" with scenarios {
-  with_tool(() => {
-    machines = [
-      `{"name": "attic", "memory_mb": 4096}`,
-      `{"name": "desk", "memory_mb": 4096, "devices": ["disks"]}`,
-      `{"name": "closet", "memory_mb": 1024}`,
-    ]
-    services = [
-      `{"name": "wiki", "memory_mb": 2048, "data_mb": 700, "stop_cost": 1, "on": ["desk"]}`,
-      `{"name": "backup", "memory_mb": 512, "data_mb": 100, "devices": ["disks"], `
-        + `"stop_cost": 5, "on": ["desk"]}`,
-      `{"name": "dns", "memory_mb": 256, "data_mb": 20, "stop_cost": 3, "min_copies": 2, `
-        + `"on": ["attic", "desk", "closet"]}`,
-    ]
-
-    write_home(machines.join(","), services.join(","))
-    expect run_command("typed desk --late-stops") == CommandResult {
-      stdout: """
-        Old placer: couldn't place backup, dns
-        Search:     2 stops, costing 8, and 1 move, copying 700 MB
-
-        To empty desk, follow the search's plan, one step at a time:
-        1.  wiki    desk -> attic  700 MB
-        2.  backup  stop on desk
-        3.  dns     stop on desk
-
-        """,
-    }
-  })
-}
-
-test "late stops are in the file's order, and are numbered as they're printed" with scenarios {
-  with_tool(() => {
-    machines = [
-      `{"name": "attic", "memory_mb": 16384, "devices": ["gpu", "disks"]}`,
-      `{"name": "desk", "memory_mb": 16384}`,
-    ]
-    services = [
-      `{"name": "tv", "memory_mb": 256, "data_mb": 10, "devices": ["gpu"], "stop_cost": 900, `
-        + `"on": ["attic"]}`,
-      `{"name": "backup", "memory_mb": 256, "data_mb": 10, "devices": ["disks"], `
-        + `"stop_cost": 5, "on": ["attic"]}`,
-      `{"name": "scrub", "memory_mb": 256, "data_mb": 10, "devices": ["disks"], "stop_cost": 1, `
-        + `"on": ["attic"]}`,
-      `{"name": "media", "memory_mb": 256, "data_mb": 10, "devices": ["gpu"], "stop_cost": 80, `
-        + `"on": ["attic"]}`,
-      `{"name": "photos", "memory_mb": 4096, "data_mb": 180000, "on": ["attic"]}`,
-      `{"name": "games", "memory_mb": 256, "data_mb": 10, "devices": ["gpu"], "stop_cost": 20, `
-        + `"on": ["attic"]}`,
-      `{"name": "archive", "memory_mb": 256, "data_mb": 10, "devices": ["disks"], `
-        + `"stop_cost": 2, "on": ["attic"]}`,
-      `{"name": "faces", "memory_mb": 256, "data_mb": 10, "devices": ["gpu"], "stop_cost": 7, `
-        + `"on": ["attic"]}`,
-      `{"name": "share", "memory_mb": 256, "data_mb": 10, "devices": ["disks"], `
-        + `"stop_cost": 30, "on": ["attic"]}`,
-      `{"name": "speech", "memory_mb": 256, "data_mb": 10, "devices": ["gpu"], "stop_cost": 4, `
-        + `"on": ["attic"]}`,
-    ]
-
-    write_home(machines.join(","), services.join(","))
-    expect run_command("--late-stops --limit 3000000 typed attic") == CommandResult {
-      stdout: """
-        Old placer: couldn't place tv, backup, scrub, media, games, archive, faces, share, speech
-        Search:     9 stops, costing 1,049, and 1 move, copying 180,000 MB
-
-        To empty attic, follow the search's plan, one step at a time:
-         1.  photos   attic -> desk  180,000 MB
-         2.  tv       stop on attic
-         3.  backup   stop on attic
-         4.  scrub    stop on attic
-         5.  media    stop on attic
-         6.  games    stop on attic
-         7.  archive  stop on attic
-         8.  faces    stop on attic
-         9.  share    stop on attic
-        10.  speech   stop on attic
-
-        """,
-    }
-  })
-}
-
-test "--late-stops changes nothing in a plan with no moves" with scenarios {
-  with_tool(() => {
-    machines = [
-      `{"name": "attic", "memory_mb": 4096, "devices": ["tuner"]}`,
-      `{"name": "desk", "memory_mb": 4096}`,
-      `{"name": "closet", "memory_mb": 4096}`,
-    ]
-    services = [
-      `{"name": "tv", "memory_mb": 512, "data_mb": 900, "devices": ["tuner"], "stop_cost": 4, `
-        + `"on": ["attic"]}`,
-      `{"name": "dns", "memory_mb": 256, "data_mb": 20, "stop_cost": 3, "min_copies": 2, `
-        + `"on": ["desk", "attic", "closet"]}`,
-    ]
-
-    write_home(machines.join(","), services.join(","))
-    expect run_command("--late-stops typed attic") == CommandResult {
-      stdout: """
-        Old placer: couldn't place tv, dns
-        Search:     2 stops, costing 7, and 0 moves, copying 0 MB
-
-        To empty attic, follow the search's plan, one step at a time:
-        1.  tv   stop on attic
-        2.  dns  stop on attic
-
-        """,
-    }
-  })
-}
-
-test "--late-stops changes nothing in a plan with no stops" with scenarios {
-  with_tool(() => {
-    expect run_command("--late-stops example attic") == run_command("example attic")
-  })
-}
-
-test "--late-stops changes nothing if there's no plan" with scenarios {
-  with_tool(() => {
-    machines = [
-      `{"name": "attic", "memory_mb": 4096, "devices": ["zigbee", "disks"]}`,
-      `{"name": "desk", "memory_mb": 4096}`,
-      `{"name": "closet", "memory_mb": 4096}`,
-    ]
-    services = [
-      `{"name": "backup", "memory_mb": 512, "data_mb": 100, "devices": ["disks"], `
-        + `"stop_cost": 5, "on": ["attic"]}`,
-      `{"name": "wiki", "memory_mb": 2048, "data_mb": 700, "on": ["attic"]}`,
-      `{"name": "lights", "memory_mb": 512, "data_mb": 400, "devices": ["zigbee"], `
-        + `"on": ["attic"]}`,
-    ]
-
-    write_home(machines.join(","), services.join(","))
-    expect run_command("--late-stops typed attic") == CommandResult {
-      exit_code: 1,
-      stdout: """
-        Old placer: couldn't place backup, lights
-        Search:     couldn't place lights
-
-        attic can't be emptied. Couldn't place:
-        lights  no other machine has zigbee
 
         """,
     }
