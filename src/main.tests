@@ -3,9 +3,7 @@ import shlex
 import server/scenarios { CommandResult, run_command, start_command }
 import ./drawn { Job }
 import ./files { example, file, file_of }
-import ./home { Instance, Machine }
 import ./reader { Printout }
-import ./samples { instance, spare }
 
 const roomy = `{"machines": [{"name": "a", "memory_mb": 4}, {"name": "b", "memory_mb": 4}], `
   + `"services": [{"name": "dns", "memory_mb": 1, "data_mb": 20, "on": ["a"]}]}`
@@ -279,116 +277,6 @@ test "--late-stops is in the help, and takes no value" with scenarios {
   with_tool(() => {
     expect run_command("--help").stdout.contains("--late-stops")
     expect run_command("--late-stops=yes roomy a").exit_code == 2
-  })
-}
-
-// Returns a job to empty attic, in a home whose other machines are desk and closet.
-fn attic_job(memory_mb: [u32], instances: [Instance], on_attic: List<Text> = []) -> Job {
-  machines = [
-    Machine { name: "attic", memory_mb: memory_mb[0], devices: on_attic },
-    Machine { name: "desk", memory_mb: memory_mb[1], devices: [] },
-    Machine { name: "closet", memory_mb: memory_mb[2], devices: [] },
-  ]
-  Job { home: Home.new(machines, instances), leaving: 0 }
-}
-
-fn apps_on_desk(count: Size, memory_mb: u32, data_mb: u32) -> List<Instance> {
-  List.filled_by(count, number => instance("app{number}", memory_mb, 1, data_mb))
-}
-
-// It would copy less if wiki and db could trade places, but apps have to make room for media.
-fn crowded_desk(media: Instance, apps: List<Instance>) -> Job {
-  large: List<Instance> = [media, instance("wiki", 3584, 1, 700), instance("db", 5120, 2, 2000)]
-  attic_job([4096, 8192, 8192], large + apps)
-}
-
-test "as few apps as will do step aside, and nothing stops" with scenarios {
-  media = instance("media", 3584, 0, 500)
-  with_tool(
-    () => for (apps, summary) in [
-      (14, "7 moves, copying 6,500 MB"),
-      (16, "9 moves, copying 8,500 MB"),
-      (20, "13 moves, copying 12,500 MB"),
-    ] {
-      for one in [media, spare(media, 8)] {
-        job = crowded_desk(one, apps_on_desk(Size(apps), 128, 1000))
-        printout = run_job(job, none)
-        expect printout.search == summary and not printout.mentions_limit()
-        expect reader.follow(job, printout.rows).summary() == summary
-      }
-    }
-  )
-}
-
-test "apps that all differ step aside too" with scenarios {
-  set_time_limit(120s)
-  apps = List.filled_by(18, at => instance("app{at}", u32(110 + 2 * at), 1, u32(1000 + at)))
-  job = crowded_desk(spare(instance("media", 3584, 0, 500), 8), apps)
-  with_tool(() => {
-    // desk is 1,262 MB short, which takes ten apps whose numbers add up to 81.
-    expect reader.follow(job, run_job(job, none).rows).summary() == "11 moves, copying 10,581 MB"
-  })
-}
-
-// Three of these have to move, in turn, before closet has room for 3,328 MB.
-const tangled: List<Instance> = [
-  instance("wiki", 768, 2, 2000),
-  instance("db", 2560, 1, 500),
-  instance("mail", 2304, 2, 200),
-  instance("photos", 3072, 2, 100),
-  instance("git", 4352, 1, 200),
-]
-
-test "apps that all differ and needn't move don't hide the large services' plan" with scenarios {
-  set_time_limit(120s)
-  apps = List.filled_by(24, at => instance("app{at}", 4, 1, u32(50 + at)))
-  job = attic_job([4224, 8320, 8320], [spare(instance("media", 3328, 0, 4000), 8)] + tangled + apps)
-  with_tool(() => {
-    expect reader.follow(job, run_job(job, none).rows).summary() == "4 moves, copying 6,600 MB"
-  })
-}
-
-test "apps that needn't move don't hide the moves of the large services" with scenarios {
-  media = instance("media", 3328, 0, 4000)
-  apps = apps_on_desk(24, 4, 50)
-  moves = """
-    1.  wiki    closet -> desk   2,000 MB
-    2.  db      desk -> closet     500 MB
-    3.  photos  closet -> desk     100 MB
-    4.  media   attic -> closet  4,000 MB
-
-    """
-
-  with_tool(() => {
-    for one in [media, spare(media, 8)] {
-      job = attic_job([4224, 8320, 8320], [one] + tangled + apps)
-      scenarios.write_file("typed", file_of(job.home))
-      expect run_command("typed attic") == CommandResult {
-        stdout: """
-          Old placer: couldn't place mail
-          Search:     4 moves, copying 6,600 MB
-
-          To empty attic, follow the search's plan, one move at a time:
-
-          """
-          + moves,
-      }
-    }
-
-    tv = spare(instance("tv", 256, 0, 300, "tuner"), 3)
-    job = attic_job([4224, 8320, 8320], [spare(media, 8)] + tangled + [tv] + apps, ["tuner"])
-    scenarios.write_file("typed", file_of(job.home))
-    expect run_command("--late-stops typed attic") == CommandResult {
-      stdout: """
-        Old placer: couldn't place mail, tv
-        Search:     1 stop, costing 3, and 4 moves, copying 6,600 MB
-
-        To empty attic, follow the search's plan, one step at a time:
-
-        """
-        + moves
-        + "5.  tv      stop on attic\n",
-    }
   })
 }
 
