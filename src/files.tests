@@ -5,6 +5,9 @@ import ./home { Home }
 // The home that README.md begins with.
 pub const example: [u8] = embed "../examples/home.json"
 
+// A home in which one move empties a.
+pub const roomy: Text = file([machine("a", 4), machine("b", 4)], [service("dns", 1, 20, on: ["a"])])
+
 pub fn file(machines: [Text], services: [Text]) -> Text {
   `{"machines": [` + machines.join(", ") + `], "services": [` + services.join(", ") + "]}"
 }
