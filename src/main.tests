@@ -1,9 +1,9 @@
-// Runs the real main, and the real Go code, on a simulated machine. The tests here are of the
-// command line, and those in end_to_end/ use the same helpers to test the answers.
+// Runs the real main, and the real Go code, on a simulated machine. The tests here are of its input
+// and output, and those in end_to_end/ use the same helpers to test the answers.
 import shlex
 import server/scenarios { CommandResult, run_command, start_command }
 import ./drawn { Job }
-import ./files { file_of, roomy }
+import ./files { file, file_of, roomy, service, three_machines }
 import ./reader { Printout }
 
 pub fn with_tool(scene: fn()) { scenarios.run(main, autostart: false, scene) }
@@ -31,6 +31,26 @@ test "bad input exits with 2" with scenarios {
     expect run_on("[", "home.json a").exit_code == 2
     expect run_on(roomy, "home.json").exit_code == 2
     expect run_on(roomy, "--limit 0 home.json a").exit_code == 2
+  })
+}
+
+test "a home that's overfull at the start is refused" with scenarios {
+  with_tool(() => {
+    services = [
+      service("photos", 3072, 9000, on: ["desk"]),
+      service("wiki", 1025, 700, on: ["desk"]),
+    ]
+    expect run_on(file(three_machines(), services), "home.json attic")
+      == refusal("the services on desk need 4097 MB, but it has 4096 MB")
+  })
+}
+
+test "a misspelled field is refused by name" with scenarios {
+  with_tool(() => {
+    lights = service("lights", 512, 400, on: ["attic"], devices: ["zigbee"])
+    misspelled = file(three_machines(attic_has: ["zigbee"]), [lights.replace("devices", "devcies")])
+    outcome = run_on(misspelled, "home.json attic")
+    expect outcome.exit_code == 2 and outcome.stdout == "" and outcome.stderr.contains("devcies")
   })
 }
 

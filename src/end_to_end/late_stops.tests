@@ -38,6 +38,34 @@ test "a stop is put off until after the copying, but only if that's asked for" w
   })
 }
 
+test "a stop comes between two moves if the second needs its room" with scenarios {
+  with_tool(() => {
+    machines = three_machines([4096, 2048, 4096], attic_has: ["zigbee", "tuner"], closet_has: [
+      "zigbee", "gpu",
+    ])
+    services = [
+      service("tv", 256, 300, on: ["attic"], devices: ["tuner"], stop_cost: 2),
+      service("games", 2048, 30000, on: ["closet"], devices: ["gpu"], stop_cost: 6),
+      service("lights", 3072, 400, on: ["attic"], devices: ["zigbee"]),
+      service("wiki", 2048, 700, on: ["closet"]),
+    ]
+
+    expect run_on(file(machines, services), "--late-stops home.json attic") == CommandResult {
+      stdout: """
+        Old placer: couldn't place games, tv
+        Search:     2 stops, costing 8, and 2 moves, copying 1,100 MB
+
+        To empty attic, follow the search's plan, one step at a time:
+        1.  wiki    closet -> desk   700 MB
+        2.  games   stop on closet
+        3.  lights  attic -> closet  400 MB
+        4.  tv      stop on attic
+
+        """,
+    }
+  })
+}
+
 test "--late-stops may come last" with scenarios {
   with_tool(() => {
     machines = three_machines([4096, 4096, 1024], desk_has: ["disks"])
